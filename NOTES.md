@@ -1,0 +1,18 @@
+# Notes
+
+## Open questions
+- **Are the trees rooted?** Taken as yes, since the spec speaks of hierarchies and groups. A tree from a tool that makes unrooted trees is read with the root where it was written.
+- **Which leaves are common when there are more than two trees?** Taken as those in every tree, so that all the counts of one call are about the same leaves. One small tree therefore narrows a whole ranking or consensus, and each answer names the leaves that were left out.
+- **Can half of the trees, or fewer, be "enough support"?** Taken as no. Two such groups can conflict, and picking one would be a guess.
+- **Are "additional groups" counted net?** Taken as yes. Removing a leaf can also dissolve a group that was agreed, and that counts against the removal.
+
+## Rules that must always hold
+1. The order of children never changes an answer.
+2. The distance is zero exactly when two trees contain the same groups on their common leaves.
+3. The majority tree holds precisely the groups found in more than half of the inputs.
+4. Every support count is the true number of inputs that contain the group.
+5. Two groups are said to conflict exactly when no tree could hold both.
+6. Removing the reported leaves gains just as many agreed groups as was reported, and no other choice of as many leaves gains more.
+7. No leaf is left out of an answer without being named in it.
+
+## Other rules
