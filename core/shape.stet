@@ -1,0 +1,78 @@
+// The shape of a rooted tree whose leaves are numbered from 0.
+//
+// The leaves are lined up so that each group is a run of neighbors. That takes the same memory for
+// a chain as for a balanced tree, and nothing that reads it has to recurse.
+
+// The positions from `start` up to `end` in a Shape's order of leaves.
+pub data Span { start: Size, end: Size } where start <= end
+
+pub fn Span.size(self) -> Size { @end - @start }
+
+// A shape has only one form for each family of groups, so `==` ignores the order of children.
+pub type Shape {
+  // The leaves, with each node's children in the order of their lowest leaves.
+  pub readonly order: List<Size>,
+  // The groups of two leaves or more, short of all of them. Each comes before the groups inside it.
+  pub readonly groups: List<Span>,
+}
+
+Shape is Equal
+
+// A tree as it's first put together. Its inner nodes are numbered from the root, which is 0 and is
+// its own parent, and each comes after its parent. A node may have one child, or none.
+pub data Links { leaf_parents: List<Size> = [], node_parents: List<Size> = [0] }
+
+pub const root: Size = 0
+
+// Adds an inner node, and returns its number.
+pub fn Links.add_node(edit self, parent: Size) -> Size {
+  require parent < @node_parents.size
+
+  @node_parents.push(parent)
+  @node_parents.size - 1
+}
+
+// Returns how many leaves are under each inner node.
+fn Links.node_sizes(self) -> List<Size> {
+  var sizes = List<Size>.filled(@node_parents.size, 0)
+  for parent in @leaf_parents { sizes[parent] += 1 }
+  for node in reverse 1..@node_parents.size { sizes[@node_parents[node]] += sizes[node] }
+  sizes
+}
+
+// Puts a tree into its one form. Placing the leaves from the lowest up, each with those of its
+// ancestors that have no place yet, orders the children without a sort.
+pub fn Shape.of(links: Links) -> Shape {
+  sizes = links.node_sizes()
+  var order = List<Size>.filled(links.leaf_parents.size, 0), groups = List<Span>()
+
+  // For each node that has been placed, the position where its next child goes.
+  var next_free = List<Size?>.filled(sizes.size, none), unplaced = List<Size>()
+  next_free[root] = 0
+
+  for leaf, leaf_parent in links.leaf_parents {
+    var ancestor = leaf_parent
+    while next_free[ancestor] is none {
+      unplaced.push(ancestor)
+      ancestor = links.node_parents[ancestor]
+    }
+
+    start = next_free[ancestor] else panic("the climb ends at a node that has been placed")
+    for node in reverse unplaced {
+      end = start + sizes[node]
+      if 2 <= sizes[node] < sizes[ancestor] { groups.push(Span { start, end }) }
+      next_free[ancestor] = end
+      ancestor = node
+    }
+
+    unplaced.clear()
+    order[start] = leaf
+    next_free[leaf_parent] = start + 1
+  }
+
+  groups.sort_by_int(group => group.start)  // The sort is stable, so outer groups stay first.
+  Shape { order, groups }
+}
+
+// Returns the leaves of one of this shape's groups.
+pub fn Shape.leaves_in(self, group: Span) -> [Size] { @order[group.start..group.end] }

@@ -1,0 +1,86 @@
+// Trees with named leaves, and the ways to make one.
+
+part of concord
+
+// A rooted tree whose leaves have distinct names. Two trees are `==` exactly when they have the
+// same leaves and the same groups.
+pub type Tree {
+  // The names in ascending order. A leaf's position here is its number in the shape.
+  pub readonly leaves: List<Text>,
+  shape: Shape,
+}
+
+Tree is Equal
+
+// Why some leaves and groups don't make a tree.
+pub type InvalidTree =
+  | no_leaves
+  | empty_name
+  | repeated_leaf(Text)
+  | unknown_leaf(Text)
+  | conflicting_group(Int)  // Its position in the list of groups.
+
+InvalidTree is Shown {
+  fn text(self) -> Text {
+    match self {
+      :no_leaves => "a tree needs at least one leaf"
+      :empty_name => "a leaf has no name"
+      :repeated_leaf(name) => "the leaf '{name}' appears twice"
+      :unknown_leaf(name) => "a group has '{name}', which isn't one of the leaves"
+      :conflicting_group(at) => "group {at} overlaps another, and neither holds the other"
+    }
+  }
+}
+
+// Makes a tree from its groups, which may come in any order. A group that's repeated, or that has
+// fewer than two leaves or all of them, adds nothing.
+pub fn Tree.from_groups(leaves: [Text], groups: [List<Text>]) -> Tree fails InvalidTree {
+  numbers = numbers_by_name(leaves)
+  members = groups.map(group => Set.of(group.map(name => {
+    numbers.get(name) else fail InvalidTree.unknown_leaf(name)
+  })))
+
+  // With the largest groups first, the leaves of one that fits all have the same parent so far.
+  var links = Links { leaf_parents: List.filled(leaves.size, root) }
+  for at in members.sorted_indexes((a, b) => a.size > b.size) {
+    if members[at].is_empty() { continue }
+    parent = links.leaf_parents[members[at].key_at(0)]
+    node = links.add_node(parent)
+    for leaf in members[at] {
+      if links.leaf_parents[leaf] != parent { fail InvalidTree.conflicting_group(at) }
+      links.leaf_parents[leaf] = node
+    }
+  }
+
+  Tree.from_links(leaves, links)
+}
+
+// Makes a tree whose leaves have these names, in the order that `links` has them.
+fn Tree.from_links(names: [Text], take links: Links) -> Tree {
+  if names.is_empty() { fail InvalidTree.no_leaves }
+  if names.has("") { fail InvalidTree.empty_name }
+
+  by_name = names.sorted_indexes((a, b) => a < b)
+  leaves = by_name.map(at => names[at])
+  for at in 1..leaves.size {
+    if leaves[at - 1] == leaves[at] { fail InvalidTree.repeated_leaf(leaves[at]) }
+  }
+
+  links.leaf_parents = by_name.map(at => links.leaf_parents[at])
+  Tree { leaves, shape: Shape.of(links) }
+}
+
+fn numbers_by_name(names: [Text]) -> Map<Text, Size> {
+  var numbers = Map<Text, Size>()
+  for number, name in names { numbers[name] = number }
+  numbers
+}
+
+// Returns the leaves of each group, in ascending order. A group comes before those inside it.
+// Single leaves and the whole tree aren't groups, since every tree has them.
+pub fn Tree.groups(self) -> List<List<Text>> {
+  @shape.groups.map(group => @shape.leaves_in(group).sorted().map(leaf => @leaves[leaf]))
+}
+
+// Returns how many groups there are, without listing their leaves.
+pub fn Tree.group_count(self) -> Size { @shape.groups.size }
