@@ -16,3 +16,6 @@
 7. No leaf is left out of an answer without being named in it.
 
 ## Other rules
+- Names are compared and sorted by their bytes, so `Ant` and `ant` are different leaves, and an underscore in Newick stays an underscore.
+- In Newick, a name with a space or one of `()[]',:;` needs single quotes, and every leaf needs a name.
+- A node with one child adds no group.

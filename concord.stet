@@ -4,4 +4,6 @@ pub module
 
 part tree
 
+import scan
+import ./core/newick
 import ./core/shape { Links, Shape, root }

@@ -32,6 +32,34 @@ InvalidTree is Shown {
   }
 }
 
+// Where a text stops being Newick, and why.
+pub type ParseError = scan.ParseError
+
+// Reads one tree in Newick, such as `((ant,bee),cat);`. Branch lengths, the labels of inner nodes
+// and comments are allowed, and play no part in the tree.
+pub fn Tree.parse(text: Str) -> Tree fails ParseError {
+  var input = newick.scanner(text)
+  tree = read_tree(edit input)
+  input.expect_end()
+  tree
+}
+
+// Reads any number of trees in Newick, each ended by a semicolon.
+pub fn Tree.parse_all(text: Str) -> List<Tree> fails ParseError {
+  var input = newick.scanner(text), trees = List<Tree>()
+  while input.skip_to_token() is not none { trees.push(read_tree(edit input)) }
+  trees
+}
+
+fn read_tree(edit input: scan.Scanner) -> Tree {
+  _ = input.skip_to_token()
+  start = input.offset()
+  written = newick.read_tree(edit input)
+  Tree.from_links(written.names, written.links) catch problem {
+    fail input.error_at(start, "in this tree, {problem}")
+  }
+}
+
 // Makes a tree from its groups, which may come in any order. A group that's repeated, or that has
 // fewer than two leaves or all of them, adds nothing.
 pub fn Tree.from_groups(leaves: [Text], groups: [List<Text>]) -> Tree fails InvalidTree {
@@ -84,3 +112,10 @@ pub fn Tree.groups(self) -> List<List<Text>> {
 
 // Returns how many groups there are, without listing their leaves.
 pub fn Tree.group_count(self) -> Size { @shape.groups.size }
+
+// Writes the tree in Newick. Equal trees give the same text.
+pub fn Tree.newick(self) -> Text { newick.write(@leaves, @shape, _ => "") }
+
+Tree is Shown {
+  fn text(self) -> Text { @newick() }
+}
