@@ -19,6 +19,7 @@ pub type InvalidTree =
   | repeated_leaf(Text)
   | unknown_leaf(Text)
   | conflicting_group(Int)  // Its position in the list of groups.
+  | bad_merge(Int)          // Its position in the list of merges.
 
 InvalidTree is Shown {
   fn text(self) -> Text {
@@ -28,6 +29,7 @@ InvalidTree is Shown {
       :repeated_leaf(name) => "the leaf '{name}' appears twice"
       :unknown_leaf(name) => "a group has '{name}', which isn't one of the leaves"
       :conflicting_group(at) => "group {at} overlaps another, and neither holds the other"
+      :bad_merge(at) => "merge {at} uses a cluster that isn't made yet, or is already merged"
     }
   }
 }
@@ -81,6 +83,24 @@ pub fn Tree.from_groups(leaves: [Text], groups: [List<Text>]) -> Tree fails Inva
   }
 
   Tree.from_links(leaves, links)
+}
+
+// Makes a tree from the merges of a clustering run, numbered as in SciPy's linkage matrix: the
+// leaves are clusters 0 to n - 1, and the merge at position i makes cluster n + i. If the run
+// stopped early, the clusters that remain are the children of the root.
+pub fn Tree.from_merges(leaves: [Text], merges: [(Int, Int)]) -> Tree fails InvalidTree {
+  // The last merge is node 1 and the first is the last node, so parents come before children.
+  var parents = List.filled(leaves.size + merges.size, root)
+  for at, (left, right) in merges {
+    for cluster in [left, right] {
+      is_available = 0 <= cluster < leaves.size + at and parents[cluster] == root
+      if not is_available { fail InvalidTree.bad_merge(at) }
+      parents[cluster] = merges.size - at
+    }
+  }
+
+  node_parents = [root] + parents.split_off(leaves.size).reversed()
+  Tree.from_links(leaves, Links { leaf_parents: parents, node_parents })
 }
 
 // Makes a tree whose leaves have these names, in the order that `links` has them.

@@ -43,3 +43,31 @@ test "trees with different groups aren't equal" (seed: u32) {
   second = model.random_tree(edit rng, model.leaf_names(4))
   expect (first.real() == second.real()) == (first == second)
 }
+
+test "a clustering run makes a tree, even if it stopped early" {
+  leaves: List<Text> = ["e", "d", "c", "b", "a"]
+  expect Tree.from_merges(leaves, [(0, 2), (4, 3), (1, 5), (6, 7)]).newick() == "((a,b),((c,e),d));"
+  expect Tree.from_merges(leaves, [(0, 2), (5, 1)]).newick() == "(a,b,((c,e),d));"
+  expect Tree.from_merges(leaves, []).newick() == "(a,b,c,d,e);"
+}
+
+test "a merge needs two clusters that exist and aren't merged yet" {
+  second = each((0, 2), (2, 2), (2, 4), (-1, 2), (3, Int.max_value()))
+  expect Tree.from_merges(["a", "b", "c"], [(0, 1), second]) fails :bad_merge(1)
+}
+
+test "each merge makes a group of both its clusters' leaves" (seed: u32) {
+  var rng = random.new(seed)
+  leaves = model.leaf_names(rng.between(1, 14))
+  var clusters: List<List<Text>> = leaves.map(leaf => [leaf])
+  var unmerged = List.filled_by(leaves.size, cluster => Int(cluster)), merges = List<(Int, Int)>()
+  for _ in 0..rng.below(leaves.size) {
+    left = unmerged.remove(rng.below(unmerged.size))
+    right = unmerged.remove(rng.below(unmerged.size))
+    merges.push((left, right))
+    unmerged.push(clusters.size)
+    clusters.push(clusters[left] + clusters[right])
+  }
+
+  expect Tree.from_merges(leaves, merges).groups().sorted() == model.plain(leaves, clusters).groups
+}
