@@ -19,3 +19,4 @@
 - Names are compared and sorted by their bytes, so `Ant` and `ant` are different leaves, and an underscore in Newick stays an underscore.
 - In Newick, a name with a space or one of `()[]',:;` needs single quotes, and every leaf needs a name.
 - A node with one child adds no group.
+- `restricted_to` and `without` ignore names that the tree lacks, so that one list serves for trees with different leaves.

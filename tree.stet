@@ -133,6 +133,36 @@ pub fn Tree.groups(self) -> List<List<Text>> {
 // Returns how many groups there are, without listing their leaves.
 pub fn Tree.group_count(self) -> Size { @shape.groups.size }
 
+// Returns the tree on those of its leaves that are named. It fails if none is.
+pub fn Tree.restricted_to(self, names: [Text]) -> Tree fails InvalidTree {
+  named = Set.of(names)
+  @keeping(leaf => named.has(leaf))
+}
+
+// Returns the tree on those of its leaves that aren't named. It fails if all are.
+pub fn Tree.without(self, names: [Text]) -> Tree fails InvalidTree {
+  named = Set.of(names)
+  @keeping(leaf => not named.has(leaf))
+}
+
+fn Tree.keeping(self, is_kept: fn(Str) -> Bool) -> Tree {
+  leaves = @leaves.filter(leaf => is_kept(leaf))
+  if leaves.is_empty() { fail InvalidTree.no_leaves }
+  Tree { leaves, shape: @shape_on(leaves) }
+}
+
+// Returns the shape on some of this tree's leaves, which have to be in ascending order.
+fn Tree.shape_on(self, names: [Text]) -> Shape {
+  if names.size == @leaves.size { return @shape }
+
+  var numbers = List<Size>()
+  for number, leaf in @leaves {
+    if numbers.size < names.size and names[numbers.size] == leaf { numbers.push(number) }
+  }
+
+  @shape.select(numbers)
+}
+
 // Writes the tree in Newick. Equal trees give the same text.
 pub fn Tree.newick(self) -> Text { newick.write(@leaves, @shape, _ => "") }
 

@@ -76,3 +76,27 @@ pub fn Shape.of(links: Links) -> Shape {
 
 // Returns the leaves of one of this shape's groups.
 pub fn Shape.leaves_in(self, group: Span) -> [Size] { @order[group.start..group.end] }
+
+// Returns the tree as links, in which the group at position i is node i + 1.
+pub fn Shape.links(self) -> Links {
+  var links = Links { leaf_parents: List.filled(@order.size, root) }, open_node = root
+  for position, leaf in @order {
+    while @groups.get(links.node_parents.size - 1) is some(next) and next.start == position {
+      open_node = links.add_node(open_node)
+    }
+
+    links.leaf_parents[leaf] = open_node
+    while open_node != root and @groups[open_node - 1].end == position + 1 {
+      open_node = links.node_parents[open_node]
+    }
+  }
+
+  links
+}
+
+// Returns the shape on just these leaves, which are numbered anew by their positions in the list.
+pub fn Shape.select(self, leaves: [Size]) -> Shape {
+  var links = @links()
+  links.leaf_parents = leaves.map(leaf => links.leaf_parents[leaf])
+  Shape.of(links)
+}

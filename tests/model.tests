@@ -18,6 +18,11 @@ pub fn Plain.real(self) -> Tree {
   Tree.from_groups(@leaves, @groups) catch e { panic("the model's tree was refused: {e}") }
 }
 
+pub fn Plain.without(self, removed: [Text]) -> Plain {
+  sets = @groups.map(group => group.filter(leaf => not removed.has(leaf)))
+  plain(@leaves.filter(leaf => not removed.has(leaf)), sets)
+}
+
 pub fn leaf_names(count: Int) -> List<Text> { List.filled_by(count, number => "n{number}") }
 
 // Joins two to four clusters at a time, until one is left.

@@ -71,3 +71,21 @@ test "each merge makes a group of both its clusters' leaves" (seed: u32) {
 
   expect Tree.from_merges(leaves, merges).groups().sorted() == model.plain(leaves, clusters).groups
 }
+
+test "removing leaves merges and dissolves groups" {
+  tree = Tree.parse("(((a,b),c),(d,e))")
+  expect tree.without(["c"]).newick() == "((a,b),(d,e));"
+  expect tree.without(["d", "e", "stranger"]).newick() == "((a,b),c);"
+  expect tree.restricted_to(["e", "a", "c", "stranger"]).newick() == "((a,c),e);"
+  expect tree.restricted_to(["stranger"]) fails :no_leaves
+  expect tree.without(tree.leaves) fails :no_leaves
+}
+
+test "a restricted tree has what's left of each group" (seed: u32) {
+  var rng = random.new(seed)
+  plain = model.random_tree(edit rng, model.leaf_names(rng.between(1, 14)))
+  removed = rng.sample(plain.leaves, rng.below(plain.leaves.size))
+  expected = plain.without(removed)
+  expect plain.real().without(removed) == expected.real()
+  expect plain.real().restricted_to(expected.leaves) == expected.real()
+}
