@@ -1,0 +1,23 @@
+type Leaf = Size where it < 6
+
+fn LeafSets.set_of(edit self, leaves: [Size]) -> SetId {
+  var set = empty
+  for leaf in leaves { set = @union(set, @single(leaf)) }
+  set
+}
+
+test "two sets have the same id exactly when they have the same leaves" (lists: List<List<Leaf>>) {
+  var sets = LeafSets.new()
+  ids = lists.map(leaves => sets.set_of(leaves.map(leaf => Size(leaf))))
+  for i, first in lists {
+    for j, second in lists {
+      expect (ids[i] == ids[j]) == (Set.of(first) == Set.of(second))
+    }
+  }
+}
+
+test "leaves that differ only in a high bit are told apart" {
+  var sets = LeafSets.new()
+  expect sets.set_of([0, 1 << 40]) != sets.set_of([0, 1 << 41])
+  expect sets.set_of([0, 1 << 40]) == sets.set_of([1 << 40, 0])
+}
