@@ -17,6 +17,17 @@ pub fn Census.of(shapes: [Shape]) -> Census {
   Census { sets, supports: count_supports(groups), groups }
 }
 
+// Returns how many groups two of the shapes both have.
+pub fn Census.shared(self, first: Size, second: Size) -> Int {
+  in_second = Set.of(@groups[second])
+  @groups[first].count(set => in_second.has(set))
+}
+
+// Returns how many groups just one of two shapes has.
+pub fn Census.distance(self, first: Size, second: Size) -> Int {
+  @groups[first].size - @shared(first, second) + @groups[second].size - @shared(second, first)
+}
+
 // The set of the leaves from some position of a shape up to `end`.
 data Run { end: Size, set: SetId }
 

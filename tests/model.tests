@@ -23,6 +23,21 @@ pub fn Plain.without(self, removed: [Text]) -> Plain {
   plain(@leaves.filter(leaf => not removed.has(leaf)), sets)
 }
 
+// The leaves that some of the trees have and others don't.
+pub fn left_out(trees: [Plain]) -> List<Text> {
+  leaves = Set.of(trees.flat_map(tree => tree.leaves)).keys()
+  leaves.filter(leaf => not trees.all(tree => tree.leaves.has(leaf))).sorted()
+}
+
+pub fn on_common_leaves(trees: [Plain]) -> List<Plain> {
+  removed = left_out(trees)
+  trees.map(tree => tree.without(removed))
+}
+
+pub fn distance(first: Plain, second: Plain) -> Int {
+  (first.groups + second.groups).count(group => first.groups.has(group) != second.groups.has(group))
+}
+
 pub fn leaf_names(count: Int) -> List<Text> { List.filled_by(count, number => "n{number}") }
 
 // Joins two to four clusters at a time, until one is left.
@@ -37,4 +52,38 @@ pub fn random_tree(edit rng: random.Rng, leaves: [Text]) -> Plain {
   }
 
   plain(leaves, sets)
+}
+
+// Takes a leaf out, and puts it back inside or next to a random group, or next to another leaf.
+fn with_leaf_moved(edit rng: random.Rng, tree: Plain, leaf: Str) -> Plain {
+  rest = tree.without([leaf])
+  target =
+    rng.choice(rest.groups + rest.leaves.map(other => [other]) + [rest.leaves]) else return tree
+  var sets = rest.groups.map(group => {
+    if target.all(other => group.has(other)) { group + [leaf] } else { group }
+  })
+
+  sets.push(target + [leaf])
+  if rng.chance(0.75) { sets.push(target) }
+  plain(tree.leaves, sets)
+}
+
+// Variations on one tree, since unrelated trees would share almost no groups. A few are unrelated
+// all the same, and a few lack a leaf. All have the first leaf.
+pub fn rivals(edit rng: random.Rng, count: Int) -> List<Plain> {
+  leaves = leaf_names(rng.between(1, 11))
+  base = random_tree(edit rng, leaves)
+  restless = rng.sample(leaves, min(leaves.size, 3))
+  var trees = List<Plain>()
+  for _ in 0..count {
+    var tree = if rng.chance(0.15) { random_tree(edit rng, leaves) } else { base }
+    for leaf in restless {
+      if rng.chance(0.5) { tree = with_leaf_moved(edit rng, tree, leaf) }
+    }
+
+    if rng.chance(0.1) and rng.choice(leaves[1..]) is some(lost) { tree = tree.without([lost]) }
+    trees.push(tree)
+  }
+
+  trees
 }
