@@ -9,6 +9,7 @@ part tree, compare
 
 import scan
 import ./core/census { Census }
+import ./core/conflicts
 import ./core/newick
 import ./core/shape { Links, Shape, root }
 

@@ -100,3 +100,31 @@ pub fn Shape.select(self, leaves: [Size]) -> Shape {
   links.leaf_parents = leaves.map(leaf => links.leaf_parents[leaf])
   Shape.of(links)
 }
+
+// The least and the greatest of some numbers.
+pub data Bounds { low: Size, high: Size }
+
+fn Bounds.widen(edit self, other: Bounds) {
+  @low = min(@low, other.low)
+  @high = max(@high, other.high)
+}
+
+// Given a number for each position, returns the bounds of each group's numbers.
+pub fn Shape.bounds(self, numbers: [Size]) -> List<Bounds> {
+  require numbers.size == @order.size
+
+  links = @links()
+  of_leaves = numbers.map(number => Bounds { low: number, high: number })
+  var of_groups = @groups.map(group => of_leaves[group.start])
+  for position, leaf in @order {
+    parent = links.leaf_parents[leaf]
+    if parent != root { of_groups[parent - 1].widen(of_leaves[position]) }
+  }
+
+  for node in reverse 1..links.node_parents.size {
+    parent = links.node_parents[node]
+    if parent != root { of_groups[parent - 1].widen(of_groups[node - 1]) }
+  }
+
+  of_groups
+}

@@ -1,4 +1,4 @@
-import concord { Tree }
+import concord { Tree, Unshared }
 import random
 import ./model
 
@@ -27,4 +27,47 @@ test "a comparison agrees with the model" (seed: u32) {
   expect (found.distance == 0) == (first.groups == second.groups)
   expect found.shared == first.groups.count(group => second.groups.has(group))
   expect found.left_out == model.left_out(trees)
+}
+
+test "a tree that's only less detailed doesn't conflict" {
+  found = concord.compare(Tree.parse("(((a,c),b),((d,e),f))"), Tree.parse("((a,b,c),(d,(e,f)))"))
+  expect found.only_in_first == Unshared { conflicting: 1, compatible: 1 }
+  expect found.only_in_second == Unshared { conflicting: 1, compatible: 0 }
+}
+
+fn plain_unshared(tree: model.Plain, rival: model.Plain) -> Unshared {
+  unshared = tree.groups.filter(group => not rival.groups.has(group))
+  conflicting = unshared.count(group => rival.groups.any(other => model.conflict(group, other)))
+  Unshared { conflicting, compatible: unshared.size - conflicting }
+}
+
+test "conflicts agree with the model" (seed: u32) {
+  var rng = random.new(seed)
+  trees = model.rivals(edit rng, 2).map(tree => {
+    model.Plain { ..tree, groups: tree.groups.filter(_ => rng.chance(0.6)) }
+  })
+
+  common = model.on_common_leaves(trees)
+  found = concord.compare(trees[0].real(), trees[1].real())
+  expect found.only_in_first == plain_unshared(common[0], common[1])
+  expect found.only_in_second == plain_unshared(common[1], common[0])
+}
+
+// This tries every set of five leaves, as the bits of a number.
+test "a group conflicts exactly when it can't be added to the other tree" (seed: u32) {
+  var rng = random.new(seed)
+  leaves = model.leaf_names(5)
+  rival = model.random_tree(edit rng, leaves)
+  for bits in 0..1 << leaves.size {
+    group = List.filled_by(5, at => at).filter(at => (bits >> at) & 1 == 1).map(at => leaves[at])
+    fits = {
+      _ = Tree.from_groups(leaves, rival.groups + [group])
+      true
+    } catch _ {
+      false
+    }
+
+    found = concord.compare(Tree.from_groups(leaves, [group]), rival.real())
+    expect found.only_in_first.conflicting == if fits { 0 } else { 1 }
+  }
 }

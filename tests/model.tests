@@ -38,6 +38,10 @@ pub fn distance(first: Plain, second: Plain) -> Int {
   (first.groups + second.groups).count(group => first.groups.has(group) != second.groups.has(group))
 }
 
+pub fn conflict(first: [Text], second: [Text]) -> Bool {
+  0 < first.count(leaf => second.has(leaf)) < min(first.size, second.size)
+}
+
 pub fn leaf_names(count: Int) -> List<Text> { List.filled_by(count, number => "n{number}") }
 
 // Joins two to four clusters at a time, until one is left.
