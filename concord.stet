@@ -5,22 +5,25 @@
 
 pub module
 
-part tree, compare
+part tree, compare, consensus
 
 import scan
+import ./core/assembly
 import ./core/census { Census }
 import ./core/conflicts
 import ./core/newick
 import ./core/shape { Links, Shape, root }
 
 // Why a question about several trees has no answer.
-pub type Problem = no_trees | no_common_leaves
+pub type Problem = no_trees | no_common_leaves | bad_threshold(Int)
 
 Problem is Shown {
   fn text(self) -> Text {
     match self {
       :no_trees => "there are no trees"
       :no_common_leaves => "no leaf is in all of the trees"
+      :bad_threshold(count) =>
+        "a support of {count} has to be over half of the trees, and at most all"
     }
   }
 }

@@ -28,6 +28,14 @@ pub fn Census.distance(self, first: Size, second: Size) -> Int {
   @groups[first].size - @shared(first, second) + @groups[second].size - @shared(second, first)
 }
 
+// Returns the groups that at least `needed` of the shapes have.
+pub fn Census.agreed(self, needed: Int) -> List<SetId> {
+  @supports.keys().filter(set => @supports[set] >= needed)
+}
+
+// Returns the set of each group of another shape, which isn't counted.
+pub fn Census.sets_of(edit self, shape: Shape) -> List<SetId> { reduce(edit @sets, shape) }
+
 // The set of the leaves from some position of a shape up to `end`.
 data Run { end: Size, set: SetId }
 

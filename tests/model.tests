@@ -42,6 +42,16 @@ pub fn conflict(first: [Text], second: [Text]) -> Bool {
   0 < first.count(leaf => second.has(leaf)) < min(first.size, second.size)
 }
 
+pub fn support(trees: [Plain], group: List<Text>) -> Int {
+  trees.count(tree => tree.groups.has(group))
+}
+
+// The groups in at least `needed` of the trees, in ascending order.
+pub fn agreed(trees: [Plain], needed: Int) -> List<List<Text>> {
+  groups = Set.of(trees.flat_map(tree => tree.groups)).keys()
+  groups.filter(group => support(trees, group) >= needed).sorted()
+}
+
 pub fn leaf_names(count: Int) -> List<Text> { List.filled_by(count, number => "n{number}") }
 
 // Joins two to four clusters at a time, until one is left.
