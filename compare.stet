@@ -38,3 +38,31 @@ fn unshared(shape: Shape, rival: Shape, shared: Int) -> Unshared {
   conflicting = conflicts.count(shape, rival)
   Unshared { conflicting, compatible: shape.groups.size - shared - conflicting }
 }
+
+// Trees from the closest to the farthest. Those that tie stay in the order they were given.
+pub data Ranking { places: List<Place>, left_out: List<Text> }
+
+// `index` is the tree's position in the list that was ranked.
+pub data Place { index: Size, distance: Int }
+
+// Ranks trees by their distance to one tree. All are measured on the same leaves, or a tree could
+// come first just by having fewer.
+pub fn rank(reference: Tree, trees: [Tree]) -> Ranking fails Problem {
+  aligned = align(trees + [reference])
+  census = Census.of(aligned.shapes)
+  distances = List.filled_by(trees.size, index => census.distance(index, trees.size))
+  Ranking { places: closest_first(distances), left_out: aligned.left_out }
+}
+
+// Ranks trees by the sum of their distances to each other, so that the most typical comes first.
+pub fn rank_by_agreement(trees: [Tree]) -> Ranking fails Problem {
+  aligned = align(trees)
+  distances = Census.of(aligned.shapes).total_distances()
+  Ranking { places: closest_first(distances), left_out: aligned.left_out }
+}
+
+fn closest_first(distances: [Int]) -> List<Place> {
+  var places = List.filled_by(distances.size, index => Place { index, distance: distances[index] })
+  places.sort_by_int(place => place.distance)
+  places
+}

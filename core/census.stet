@@ -28,6 +28,15 @@ pub fn Census.distance(self, first: Size, second: Size) -> Int {
   @groups[first].size - @shared(first, second) + @groups[second].size - @shared(second, first)
 }
 
+// Returns the sum of each shape's distances to all the others, without visiting every pair.
+pub fn Census.total_distances(self) -> List<Int> {
+  all_groups = @groups.sum(sets => Int(sets.size))
+  @groups.map(sets => {
+    matches = sets.sum(set => @supports[set])
+    (sets.size * @groups.size - matches) + (all_groups - matches)
+  })
+}
+
 // Returns the groups that at least `needed` of the shapes have.
 pub fn Census.agreed(self, needed: Int) -> List<SetId> {
   @supports.keys().filter(set => @supports[set] >= needed)
