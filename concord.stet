@@ -5,12 +5,13 @@
 
 pub module
 
-part tree, compare, consensus
+part tree, compare, consensus, wanderers
 
 import scan
 import ./core/assembly
 import ./core/census { Census }
 import ./core/conflicts
+import ./core/gains
 import ./core/newick
 import ./core/shape { Links, Shape, root }
 

@@ -47,3 +47,17 @@ pub fn LeafSets.union(edit self, first: SetId, second: SetId) -> SetId {
   odds = @union(a.odds, b.odds)
   @joined(evens, odds)
 }
+
+// If `larger` is `smaller` with one more leaf, returns that leaf.
+pub fn LeafSets.extra_leaf(self, smaller: SetId, larger: SetId) -> Size? {
+  if larger == empty or larger == smaller { return none }
+  if larger == only_zero {
+    return if smaller == empty { 0 } else { none }
+  }
+
+  a = @halves(smaller)
+  b = @halves(larger)
+  if a.odds == b.odds { return 2 * try @extra_leaf(a.evens, b.evens) }
+  if a.evens == b.evens { return 2 * (try @extra_leaf(a.odds, b.odds)) + 1 }
+  none
+}

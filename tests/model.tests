@@ -52,6 +52,10 @@ pub fn agreed(trees: [Plain], needed: Int) -> List<List<Text>> {
   groups.filter(group => support(trees, group) >= needed).sorted()
 }
 
+pub fn gain(trees: [Plain], needed: Int, removed: [Text]) -> Int {
+  agreed(trees.map(tree => tree.without(removed)), needed).size - agreed(trees, needed).size
+}
+
 pub fn leaf_names(count: Int) -> List<Text> { List.filled_by(count, number => "n{number}") }
 
 // Joins two to four clusters at a time, until one is left.
