@@ -13,6 +13,7 @@ import ./core/census { Census }
 import ./core/conflicts
 import ./core/gains
 import ./core/newick
+import ./core/removal
 import ./core/shape { Links, Shape, root }
 
 // Why a question about several trees has no answer.

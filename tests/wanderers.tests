@@ -32,3 +32,44 @@ test "the wanderers are those that the model finds by removing each leaf" (seed:
   expect found.agreed == model.agreed(common, needed).size
   expect found.left_out == model.left_out(trees)
 }
+
+test "leaves that wander together are only found together" {
+  trees = Tree.parse_all("((((a,(x,y)),b),c),(d,e)); (((a,b),c),((d,(x,y)),e));")
+  expect concord.wanderers(trees).leaves.is_empty()
+  expect concord.best_removal(trees, each(0, 1)).leaves.is_empty()
+
+  found = concord.best_removal(trees, each(2, 3, 1 << 40))
+  expect found.leaves == ["x", "y"] and found.agreed == 1 and found.gain == 2
+}
+
+fn subsets(leaves: [Text], max_size: Int) -> List<List<Text>> {
+  var sets: List<List<Text>> = [[]]
+  for leaf in leaves {
+    sets += sets.filter(set => set.size < max_size).map(set => set + [leaf])
+  }
+
+  sets
+}
+
+test "the best removal is the one that the model finds by trying every set" (seed: u32) {
+  var rng = random.new(seed)
+  trees = model.rivals(edit rng, rng.between(2, 4))
+  common = model.on_common_leaves(trees)
+  needed = rng.between(trees.size / 2 + 1, trees.size)
+  max_leaves = rng.between(0, 3)
+  sets = subsets(common[0].leaves, max_leaves).sorted()
+  best = sets.min_by(set => (-model.gain(common, needed, set), set.size)) else panic("[] is a set")
+
+  found = concord.best_removal(trees.map(tree => tree.real()), max_leaves, :at_least(needed))
+  expect found.leaves == best and found.gain == model.gain(common, needed, best)
+  expect found.agreed == model.agreed(common, needed).size
+  expect found.left_out == model.left_out(trees)
+}
+
+test "removing the leaves gives a consensus with the promised number of groups" (seed: u32) {
+  var rng = random.new(seed)
+  trees = model.rivals(edit rng, rng.between(2, 7)).map(tree => tree.real())
+  found = concord.best_removal(trees, 2)
+  after = concord.consensus(trees.map(tree => tree.without(found.leaves)))
+  expect after.tree.group_count() == concord.consensus(trees).tree.group_count() + found.gain
+}
