@@ -5,6 +5,8 @@
 // do, which a fingerprint couldn't promise. Sets share most of their halves, and all the groups of
 // a tree with n leaves take at most about n log n entries, however deep it is.
 
+part proofs/leaf_sets
+
 pub type SetId = u32
 
 pub const empty: SetId = 0
@@ -15,6 +17,7 @@ data Halves { evens: SetId, odds: SetId }
 
 // A set's id is its position here.
 pub type LeafSets { entries: Map<Halves, ()> }
+  claim is_table(@entries.keys())
 
 pub fn LeafSets.new() -> LeafSets {
   // These two sets are their own even halves, and are where every walk ends.
@@ -27,19 +30,59 @@ pub fn LeafSets.new() -> LeafSets {
 fn LeafSets.halves(self, set: SetId) -> Halves { @entries.key_at(set) }
 
 fn LeafSets.joined(edit self, evens: SetId, odds: SetId) -> SetId {
-  SetId(@entries.position_or_insert(Halves { evens, odds }, ()))
+  proved require @knows(evens) and @knows(odds)
+  claim @knows(result) and @extends(old self)
+  claim every leaf: Leaf {
+    @has(result, leaf)
+      == (old self).has(if leaf.number % 2 == 0 { evens } else { odds }, leaf.half())
+  }
+
+  spec before = @entries.keys()
+  set = SetId(@entries.position_or_insert(Halves { evens, odds }, ()))
+  prove every known: SetId, leaf: Leaf {
+    if known < before.size {
+      in_table(@entries.keys(), known, leaf) == in_table(before, known, leaf)
+    }
+  } by {
+    growth_keeps_members(before, @entries.keys(), known, leaf)
+  }
+
+  set
 }
 
 // Returns the set that has only this leaf.
+// allow(deep-input): each level takes one bit off the leaves' numbers.
 pub fn LeafSets.single(edit self, leaf: Size) -> SetId {
+  claim terminates
+  claim @knows(result) and @extends(old self)
+  claim every other: Leaf { @has(result, other) == (other.number == leaf) }
+
   if leaf == 0 { return only_zero }
   half = @single(leaf / 2)
   if leaf % 2 == 0 { @joined(half, empty) } else { @joined(empty, half) }
 }
 
+// allow(deep-input): each level takes one bit off the leaves' numbers.
 pub fn LeafSets.union(edit self, first: SetId, second: SetId) -> SetId {
+  proved require @knows(first) and @knows(second)
+  claim terminates
+  claim @knows(result) and @extends(old self)
+  claim every leaf: Leaf {
+    @has(result, leaf) == ((old self).has(first, leaf) or (old self).has(second, leaf))
+  }
+
+  decreases first + second
+
   if first == empty or first == second { return second }
   if second == empty { return first }
+
+  prove every leaf: Leaf {
+    @has(first, leaf) == @has(@halves(first).holding(leaf), leaf.half())
+  }
+
+  prove every leaf: Leaf {
+    @has(second, leaf) == @has(@halves(second).holding(leaf), leaf.half())
+  }
 
   a = @halves(first)
   b = @halves(second)
@@ -49,7 +92,11 @@ pub fn LeafSets.union(edit self, first: SetId, second: SetId) -> SetId {
 }
 
 // If `larger` is `smaller` with one more leaf, returns that leaf.
+// allow(deep-input): each level takes one bit off the leaves' numbers.
 pub fn LeafSets.extra_leaf(self, smaller: SetId, larger: SetId) -> Size? {
+  claim terminates
+  decreases larger
+
   if larger == empty or larger == smaller { return none }
   if larger == only_zero {
     return if smaller == empty { 0 } else { none }
@@ -60,4 +107,48 @@ pub fn LeafSets.extra_leaf(self, smaller: SetId, larger: SetId) -> Size? {
   if a.odds == b.odds { return 2 * try @extra_leaf(a.evens, b.evens) }
   if a.evens == b.evens { return 2 * (try @extra_leaf(a.odds, b.odds)) + 1 }
   none
+}
+
+// The claims above are written in these terms.
+
+// A leaf's number, without the limit that an Int has.
+pub spec data Leaf { number: Int } where number >= 0
+
+spec fn Leaf.half(self) -> Leaf { Leaf { number: @number / 2 } }
+
+spec fn Halves.holding(self, leaf: Leaf) -> SetId {
+  if leaf.number % 2 == 0 { @evens } else { @odds }
+}
+
+// No entry is repeated, and each after the first two is made of earlier ones.
+spec fn is_table(table: [Halves]) -> Bool {
+  table.size >= 2
+    and table[0] == Halves { evens: empty, odds: empty }
+    and table[1] == Halves { evens: only_zero, odds: empty }
+    and (every set in 2..table.size { table[set].evens < set and table[set].odds < set })
+    and every a in 0..table.size {
+      every b in 0..a { table[a] != table[b] }
+    }
+}
+
+spec fn in_table(table: [Halves], set: SetId, leaf: Leaf) -> Bool {
+  decreases set
+
+  if set == empty or set >= table.size { return false }
+  if set == only_zero { return leaf.number == 0 }
+  half = table[set].holding(leaf)
+  half < set and in_table(table, half, leaf.half())
+}
+
+pub spec fn LeafSets.knows(self, set: SetId) -> Bool { set < @entries.size }
+
+pub spec fn LeafSets.has(self, set: SetId, leaf: Leaf) -> Bool {
+  in_table(@entries.keys(), set, leaf)
+}
+
+// Every id that `before` gave out still means the same set.
+pub spec fn LeafSets.extends(self, before: LeafSets) -> Bool {
+  @entries.size >= before.entries.size and every set: SetId, leaf: Leaf {
+    if before.knows(set) { @has(set, leaf) == before.has(set, leaf) }
+  }
 }

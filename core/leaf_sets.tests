@@ -1,4 +1,4 @@
-type Leaf = Size where it < 6
+type SmallLeaf = Size where it < 6
 
 fn LeafSets.set_of(edit self, leaves: [Size]) -> SetId {
   var set = empty
@@ -6,7 +6,9 @@ fn LeafSets.set_of(edit self, leaves: [Size]) -> SetId {
   set
 }
 
-test "two sets have the same id exactly when they have the same leaves" (lists: List<List<Leaf>>) {
+test "two sets have the same id exactly when they have the same leaves" (
+  lists: List<List<SmallLeaf>>,
+) {
   var sets = LeafSets.new()
   ids = lists.map(leaves => sets.set_of(leaves.map(leaf => Size(leaf))))
   for i, first in lists {
