@@ -22,6 +22,16 @@ pub data Unshared {
 
 // Counts the groups on which two trees agree and disagree.
 pub fn compare(first: Tree, second: Tree) -> Comparison fails Problem {
+  claim if align([first, second]) returns common {
+    spec a = common.shapes[0]
+    spec b = common.shapes[1]
+    succeeds
+      and (result.distance == 0) == (a.has_groups_of(b) and b.has_groups_of(a))
+      and result.shared == a.count_groups_in(b)
+      and result.distance
+        == a.groups.size - a.count_groups_in(b) + b.groups.size - b.count_groups_in(a)
+  }
+
   aligned = align([first, second])
   census = Census.of(aligned.shapes)
   shared = census.shared(0, 1)

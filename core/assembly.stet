@@ -13,7 +13,7 @@ pub fn assemble(shapes: [Shape], needed: Size) -> Assembly {
 
   var census = Census.of(shapes)
   agreed = census.agreed(needed)
-  shape = Shape.of(link(shapes, census, agreed))
+  shape = Shape.of(link(census, agreed))
 
   sets = census.sets_of(shape)
   if Set.of(sets) != Set.of(agreed) { panic("the assembled groups aren't the agreed ones") }
@@ -23,14 +23,14 @@ pub fn assemble(shapes: [Shape], needed: Size) -> Assembly {
 // Finds the parent of each leaf and each agreed group. Both it and its parent are in more than half
 // of the shapes, so some shape has both. Its parent is therefore the smallest of the nearest agreed
 // ancestors that it has in any shape.
-fn link(shapes: [Shape], census: Census, agreed: [SetId]) -> Links {
-  nodes = number_largest_first(shapes, census, agreed)
+fn link(census: Census, agreed: [SetId]) -> Links {
+  nodes = number_largest_first(census, agreed)
   var links = Links {
-    leaf_parents: List.filled(shapes[0].order.size, root),
+    leaf_parents: List.filled(census.shapes[0].order.size, root),
     node_parents: List.filled(nodes.size + 1, root),
   }
 
-  for which, shape in shapes {
+  for which, shape in census.shapes {
     own = shape.links()
 
     // For each of this shape's nodes, the nearest agreed group at or above it.
@@ -54,9 +54,9 @@ fn link(shapes: [Shape], census: Census, agreed: [SetId]) -> Links {
 }
 
 // Gives each agreed group a node, so that of two nested groups, the inner has the higher number.
-fn number_largest_first(shapes: [Shape], census: Census, agreed: [SetId]) -> Map<SetId, Size> {
+fn number_largest_first(census: Census, agreed: [SetId]) -> Map<SetId, Size> {
   var sizes = Map<SetId, Size>.of(agreed, set => (set, 0))
-  for which, shape in shapes {
+  for which, shape in census.shapes {
     for at, set in census.groups[which] {
       if edit sizes.get(set) is some(size) { size = shape.groups[at].size() }
     }

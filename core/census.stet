@@ -1,30 +1,56 @@
 // Reduces shapes over the same leaves to their sets of leaves, and counts how many have each set.
 
+part proofs/census
+
 import ./leaf_sets { LeafSets, SetId, empty }
-import ./shape { Shape }
+import ./shape { Shape, same_leaves }
 
 pub type Census {
+  pub readonly shapes: [Shape],
   pub readonly sets: LeafSets,
   // For each shape, the set of each of its groups.
   pub readonly groups: List<List<SetId>>,
   // For each set that's a group, how many of the shapes have it.
   pub readonly supports: Map<SetId, Int>,
 }
+  claim @groups.size == @shapes.size
+  claim every which in 0..@shapes.size { are_groups(@sets, @groups[which], @shapes[which]) }
+  claim every set: SetId {
+    (@supports.get(set) else 0) == @groups.count(sets => sets.has(set))
+  }
 
 pub fn Census.of(shapes: [Shape]) -> Census {
+  claim identical(result.shapes, shapes)
+
   var sets = LeafSets.new(), groups = List<List<SetId>>()
-  for shape in shapes { groups.push(reduce(edit sets, shape)) }
-  Census { sets, supports: count_supports(groups), groups }
+  for which, shape in shapes {
+    invariant groups.size == which
+    invariant every done in 0..which { are_groups(sets, groups[done], shapes[done]) }
+
+    groups.push(reduce(edit sets, shape))
+  }
+
+  Census { shapes, sets, supports: count_supports(groups), groups }
 }
 
 // Returns how many groups two of the shapes both have.
 pub fn Census.shared(self, first: Size, second: Size) -> Int {
+  require first < @shapes.size, second < @shapes.size
+  claim result == @shapes[first].count_groups_in(@shapes[second])
+  claim (result == @shapes[first].groups.size) == @shapes[second].has_groups_of(@shapes[first])
+
+  proof shared_ids_are_shared_groups(self, first, second)
   in_second = Set.of(@groups[second])
   @groups[first].count(set => in_second.has(set))
 }
 
 // Returns how many groups just one of two shapes has.
 pub fn Census.distance(self, first: Size, second: Size) -> Int {
+  claim result >= 0
+  claim (result == 0)
+    == (@shapes[first].has_groups_of(@shapes[second])
+      and @shapes[second].has_groups_of(@shapes[first]))
+
   @groups[first].size - @shared(first, second) + @groups[second].size - @shared(second, first)
 }
 
@@ -50,14 +76,26 @@ data Run { end: Size, set: SetId }
 
 // Returns the set of each of a shape's groups.
 fn reduce(edit sets: LeafSets, shape: Shape) -> List<SetId> {
+  claim are_groups(sets, result, shape) and sets.extends(old sets)
+
   // The longest run so far that starts at each position. Inner groups are done first, so the runs
   // that a group is made from are its children.
   var runs = List<Run>(), found = List.filled(shape.groups.size, empty)
-  for position, leaf in shape.order { runs.push(Run { end: position + 1, set: sets.single(leaf) }) }
+  for position, leaf in shape.order {
+    invariant sets.extends(old sets) and runs.size == position and are_runs(sets, runs, shape.order)
+
+    runs.push(Run { end: position + 1, set: sets.single(leaf) })
+  }
 
   for at, group in reverse shape.groups {
+    invariant sets.extends(old sets) and are_runs(sets, runs, shape.order)
+    invariant are_groups_from(sets, found, shape, at)
+
+    spec before = sets
     var run = Run { end: group.start, set: empty }
     while run.end < group.end {
+      invariant sets.extends(before) and is_run(sets, run, shape.order, group.start)
+
       child = runs[run.end]
       run = Run { end: child.end, set: sets.union(run.set, child.set) }
     }
@@ -71,10 +109,37 @@ fn reduce(edit sets: LeafSets, shape: Shape) -> List<SetId> {
 }
 
 fn count_supports(groups: [List<SetId>]) -> Map<SetId, Int> {
+  claim every set: SetId {
+    (result.get(set) else 0) == groups.count(sets => sets.has(set))
+  }
+
   var supports = Map<SetId, Int>()
-  for sets in groups {
-    for set in Set.of(sets) { supports.increment(set) }
+  for which, sets in groups {
+    invariant every set: SetId {
+      (supports.get(set) else 0) == groups[..which].count(done => done.has(set))
+    }
+
+    spec before = supports
+    distinct = Set.of(sets)
+    for set in distinct {
+      invariant every other: SetId {
+        (supports.get(other) else 0)
+          == (before.get(other) else 0) + Int(sets.has(other) and not _rest.has(other))
+      }
+
+      supports.increment(set)
+    }
   }
 
   supports
+}
+
+// Whether `ids` are the sets of a shape's groups, in order.
+pub spec fn are_groups(sets: LeafSets, ids: [SetId], shape: Shape) -> Bool {
+  are_groups_from(sets, ids, shape, 0)
+}
+
+spec fn are_groups_from(sets: LeafSets, ids: [SetId], shape: Shape, start: Size) -> Bool {
+  ids.size == shape.groups.size
+    and every at in start..ids.size { sets.stands_for(ids[at], shape.leaves_in(shape.groups[at])) }
 }

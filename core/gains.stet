@@ -32,7 +32,7 @@ pub fn measure(shapes: [Shape], needed: Size) -> Gains {
     }
   }
 
-  overlaps = count_overlaps(shapes, census)
+  overlaps = count_overlaps(census)
   for pair, leaf in merging_pairs(census, outlines, needed) {
     (smaller, larger) = (census.supports[pair.smaller], census.supports[pair.larger])
     pooled = smaller + larger - (overlaps.get(pair) else 0)
@@ -54,9 +54,9 @@ fn dissolving_leaves(shape: Shape, group: Span) -> List<Size> {
 }
 
 // Counts the shapes that have both groups of a pair, whose support mustn't be pooled twice.
-fn count_overlaps(shapes: [Shape], census: Census) -> Map<Pair, Int> {
+fn count_overlaps(census: Census) -> Map<Pair, Int> {
   var overlaps = Map<Pair, Int>()
-  for which, shape in shapes {
+  for which, shape in census.shapes {
     sets = census.groups[which]
 
     // A group with just one leaf outside its child has no other group as a child, so the two are

@@ -7,6 +7,8 @@
 
 part proofs/leaf_sets
 
+import ./shape { same_leaves }
+
 pub type SetId = u32
 
 pub const empty: SetId = 0
@@ -144,6 +146,12 @@ pub spec fn LeafSets.knows(self, set: SetId) -> Bool { set < @entries.size }
 
 pub spec fn LeafSets.has(self, set: SetId, leaf: Leaf) -> Bool {
   in_table(@entries.keys(), set, leaf)
+}
+
+pub spec fn LeafSets.stands_for(self, set: SetId, leaves: [Size]) -> Bool {
+  @knows(set) and every leaf: Leaf {
+    @has(set, leaf) == any number in leaves { number == leaf.number }
+  }
 }
 
 // Every id that `before` gave out still means the same set.

@@ -14,7 +14,7 @@ pub type Shape {
   pub readonly order: List<Size>,
   // The groups of two leaves or more, short of all of them. Each comes before the groups inside it.
   pub readonly groups: List<Span>,
-}
+} where every group in groups { group.end <= order.size }
 
 Shape is Equal
 
@@ -127,4 +127,24 @@ pub fn Shape.bounds(self, numbers: [Size]) -> List<Bounds> {
   }
 
   of_groups
+}
+
+// The claims about groups are written in these terms.
+
+pub spec fn same_leaves(a: [Size], b: [Size]) -> Bool {
+  (every leaf in a { b.has(leaf) }) and every leaf in b { a.has(leaf) }
+}
+
+pub spec fn Shape.has_group(self, leaves: [Size]) -> Bool {
+  any group in @groups { same_leaves(@leaves_in(group), leaves) }
+}
+
+// How many of this shape's groups the other has too.
+pub spec fn Shape.count_groups_in(self, other: Shape) -> Int {
+  @groups.count(group => other.has_group(@leaves_in(group)))
+}
+
+// Whether every group of `other` is a group of this shape too.
+pub spec fn Shape.has_groups_of(self, other: Shape) -> Bool {
+  every group in other.groups { @has_group(other.leaves_in(group)) }
 }

@@ -41,3 +41,12 @@ pub proof fn ids_are_exact(sets: LeafSets, a: SetId, b: SetId) {
 
   if a != b { different_ids_differ(sets.entries.keys(), a, b) }
 }
+
+pub proof fn ids_compare_leaves(sets: LeafSets, a: SetId, in_a: [Size], b: SetId, in_b: [Size]) {
+  require sets.stands_for(a, in_a), sets.stands_for(b, in_b)
+  claim (a == b) == same_leaves(in_a, in_b)
+
+  ids_are_exact(sets, a, b)
+  prove every number in in_a { sets.has(a, Leaf { number }) }
+  prove every number in in_b { sets.has(b, Leaf { number }) }
+}

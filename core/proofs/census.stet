@@ -1,0 +1,44 @@
+// Why counting ids gives the same answers as counting groups of leaves.
+
+part of census
+
+spec fn is_run(sets: LeafSets, run: Run, order: [Size], start: Int) -> Bool {
+  0 <= start <= run.end <= order.size and sets.stands_for(run.set, order[start..run.end])
+}
+
+spec fn are_runs(sets: LeafSets, runs: [Run], order: [Size]) -> Bool {
+  every start in 0..runs.size { is_run(sets, runs[start], order, start) }
+}
+
+pub proof fn id_finds_group(
+  sets: LeafSets,
+  ids: [SetId],
+  shape: Shape,
+  set: SetId,
+  leaves: [Size],
+) {
+  require are_groups(sets, ids, shape), sets.stands_for(set, leaves)
+  claim ids.has(set) == shape.has_group(leaves)
+
+  prove every at in 0..ids.size {
+    (ids[at] == set) == same_leaves(shape.leaves_in(shape.groups[at]), leaves)
+  } by {
+    leaf_sets.ids_compare_leaves(sets, ids[at], shape.leaves_in(shape.groups[at]), set, leaves)
+  }
+}
+
+proof fn shared_ids_are_shared_groups(census: Census, first: Size, second: Size) {
+  require first < census.shapes.size, second < census.shapes.size
+
+  spec ids = census.groups[first]
+  spec shape = census.shapes[first]
+  spec rival_ids = census.groups[second]
+  spec rival = census.shapes[second]
+  claim ids.count(set => rival_ids.has(set)) == shape.count_groups_in(rival)
+
+  prove every at in 0..ids.size {
+    rival_ids.has(ids[at]) == rival.has_group(shape.leaves_in(shape.groups[at]))
+  } by {
+    id_finds_group(census.sets, rival_ids, rival, ids[at], shape.leaves_in(shape.groups[at]))
+  }
+}
