@@ -14,7 +14,7 @@ import ./core/conflicts
 import ./core/gains
 import ./core/newick
 import ./core/removal
-import ./core/shape { Links, Shape, root }
+import ./core/shape { Links, Shape, root, support }
 
 // Why a question about several trees has no answer.
 pub type Problem = no_trees | no_common_leaves | bad_threshold(Int)
@@ -34,6 +34,8 @@ Problem is Shown {
 data Aligned { leaves: List<Text>, left_out: List<Text>, shapes: List<Shape> }
 
 fn align(trees: [Tree]) -> Aligned {
+  claim if succeeds { result.shapes.size == trees.size }
+
   if trees.is_empty() { fail Problem.no_trees }
 
   var tree_counts = Map<Text, Int>()

@@ -31,6 +31,23 @@ pub data SupportedGroup { leaves: List<Text>, support: Int }
 
 // Builds the tree that has just the agreed groups.
 pub fn consensus(trees: [Tree], threshold: Threshold = :majority) -> Consensus fails Problem {
+  claim if align(trees) returns common {
+    if succeeds {
+      assembly.has_true_supports(result.tree.shape, result.supports, common.shapes)
+    }
+  }
+
+  claim if threshold is :majority and align(trees) returns common {
+    succeeds and is_majority_tree(result.tree.shape, common.shapes)
+  }
+
+  // Nothing is made up: any two of its groups are found together in one of the trees.
+  claim if align(trees) returns common {
+    if succeeds {
+      assembly.has_only_seen_pairs(result.tree.shape, common.shapes)
+    }
+  }
+
   Aligned { leaves, left_out, shapes } = align(trees)
   assembled = assembly.assemble(shapes, threshold.trees_needed(trees.size))
   Consensus {
@@ -53,4 +70,16 @@ pub fn Consensus.groups(self) -> List<SupportedGroup> {
 // Writes the tree in Newick, with each group's support as its label.
 pub fn Consensus.newick(self) -> Text {
   newick.write(@tree.leaves, @tree.shape, at => "{@supports[at]}")
+}
+
+// Whether the groups of `tree` are precisely those in more than half of the shapes.
+spec fn is_majority_tree(tree: Shape, shapes: [Shape]) -> Bool {
+  (every group in tree.groups { 2 * support(shapes, tree.leaves_in(group)) > shapes.size })
+    and every shape in shapes {
+      every group in shape.groups {
+        if 2 * support(shapes, shape.leaves_in(group)) > shapes.size {
+          tree.has_group(shape.leaves_in(group))
+        }
+      }
+    }
 }

@@ -3,7 +3,7 @@
 part proofs/census
 
 import ./leaf_sets { LeafSets, SetId, empty }
-import ./shape { Shape, same_leaves }
+import ./shape { Shape, same_leaves, support }
 
 pub type Census {
   pub readonly shapes: [Shape],
@@ -65,11 +65,20 @@ pub fn Census.total_distances(self) -> List<Int> {
 
 // Returns the groups that at least `needed` of the shapes have.
 pub fn Census.agreed(self, needed: Int) -> List<SetId> {
+  claim every set: SetId {
+    result.has(set) == (@supports.get(set) is some(count) and count >= needed)
+  }
+
   @supports.keys().filter(set => @supports[set] >= needed)
 }
 
 // Returns the set of each group of another shape, which isn't counted.
-pub fn Census.sets_of(edit self, shape: Shape) -> List<SetId> { reduce(edit @sets, shape) }
+pub fn Census.sets_of(edit self, shape: Shape) -> List<SetId> {
+  claim are_groups(@sets, result, shape)
+  claim identical(@shapes, old @shapes) and identical(@supports, old @supports)
+
+  reduce(edit @sets, shape)
+}
 
 // The set of the leaves from some position of a shape up to `end`.
 data Run { end: Size, set: SetId }

@@ -148,3 +148,8 @@ pub spec fn Shape.count_groups_in(self, other: Shape) -> Int {
 pub spec fn Shape.has_groups_of(self, other: Shape) -> Bool {
   every group in other.groups { @has_group(other.leaves_in(group)) }
 }
+
+// How many of the shapes have these leaves as a group.
+pub spec fn support(shapes: [Shape], leaves: [Size]) -> Int {
+  shapes.count(shape => shape.has_group(leaves))
+}

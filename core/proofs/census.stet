@@ -42,3 +42,14 @@ proof fn shared_ids_are_shared_groups(census: Census, first: Size, second: Size)
     id_finds_group(census.sets, rival_ids, rival, ids[at], shape.leaves_in(shape.groups[at]))
   }
 }
+
+pub proof fn support_is_true(census: Census, set: SetId, leaves: [Size]) {
+  require census.sets.stands_for(set, leaves)
+  claim (census.supports.get(set) else 0) == support(census.shapes, leaves)
+
+  prove every which in 0..census.shapes.size {
+    census.groups[which].has(set) == census.shapes[which].has_group(leaves)
+  } by {
+    id_finds_group(census.sets, census.groups[which], census.shapes[which], set, leaves)
+  }
+}
