@@ -43,6 +43,7 @@ proof fn agreed_groups_meet(tree: Shape, supports: [Int], shapes: [Shape]) {
       }
     }
   } by {
+    // Two majorities of the shapes always have a shape in common.
     counts_overlap(
       shapes,
       shape => shape.has_group(tree.leaves_in(a)),
