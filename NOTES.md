@@ -20,3 +20,7 @@
 - In Newick, a name with a space or one of `()[]',:;` needs single quotes, and every leaf needs a name.
 - A node with one child adds no group.
 - `restricted_to` and `without` ignore names that the tree lacks, so that one list serves for trees with different leaves.
+- The last tree in a text may lack its semicolon. A branch length that isn't a number is refused.
+- `from_groups` ignores a set that's repeated, or has fewer than two leaves or all of them. If a clustering run stopped early, `from_merges` hangs the remaining clusters from the root.
+- `rank` counts the reference among the trees, so an empty list gives an empty ranking.
+- Wanderers with equal gains are listed by name. Of removals with equal gains, the smallest wins, and then the first by name. If none gains anything, the removal is empty.
