@@ -35,12 +35,6 @@ test "a tree that's only less detailed doesn't conflict" {
   expect found.only_in_second == Unshared { conflicting: 1, compatible: 0 }
 }
 
-fn plain_unshared(tree: model.Plain, rival: model.Plain) -> Unshared {
-  unshared = tree.groups.filter(group => not rival.groups.has(group))
-  conflicting = unshared.count(group => rival.groups.any(other => model.conflict(group, other)))
-  Unshared { conflicting, compatible: unshared.size - conflicting }
-}
-
 test "conflicts agree with the model" (seed: u32) {
   var rng = random.new(seed)
   trees = model.rivals(edit rng, 2).map(tree => {
@@ -49,8 +43,8 @@ test "conflicts agree with the model" (seed: u32) {
 
   common = model.on_common_leaves(trees)
   found = concord.compare(trees[0].real(), trees[1].real())
-  expect found.only_in_first == plain_unshared(common[0], common[1])
-  expect found.only_in_second == plain_unshared(common[1], common[0])
+  expect found.only_in_first == model.unshared(common[0], common[1])
+  expect found.only_in_second == model.unshared(common[1], common[0])
 }
 
 // This tries every set of five leaves, as the bits of a number.

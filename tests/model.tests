@@ -1,7 +1,7 @@
 // A slow, plain model, written from the spec's words, and random trees to try it on. Only `real`
 // calls the package.
 
-import concord { Tree }
+import concord { Tree, Unshared }
 import random
 
 // Leaves and groups are in ascending order, so that `==` compares them as sets.
@@ -42,6 +42,13 @@ pub fn conflict(first: [Text], second: [Text]) -> Bool {
   0 < first.count(leaf => second.has(leaf)) < min(first.size, second.size)
 }
 
+// How many of a tree's groups the rival lacks: those that conflict with it, and the rest.
+pub fn unshared(tree: Plain, rival: Plain) -> Unshared {
+  lacked = tree.groups.filter(group => not rival.groups.has(group))
+  conflicting = lacked.count(group => rival.groups.any(other => conflict(group, other)))
+  Unshared { conflicting, compatible: lacked.size - conflicting }
+}
+
 pub fn support(trees: [Plain], group: List<Text>) -> Int {
   trees.count(tree => tree.groups.has(group))
 }
@@ -54,6 +61,34 @@ pub fn agreed(trees: [Plain], needed: Int) -> List<List<Text>> {
 
 pub fn gain(trees: [Plain], needed: Int, removed: [Text]) -> Int {
   agreed(trees.map(tree => tree.without(removed)), needed).size - agreed(trees, needed).size
+}
+
+// Tries every set of up to `max_leaves`. Of those that tie, it takes the smallest, and then the
+// first.
+pub fn best_removal(trees: [Plain], needed: Int, max_leaves: Int) -> List<Text> {
+  sets = subsets(trees[0].leaves, max_leaves).sorted()
+  ranks = sets.map(set => (-gain(trees, needed, set), set.size))
+  sets[ranks.find_min_by(rank => rank) else panic("[] is a set")]
+}
+
+fn subsets(leaves: [Text], max_size: Int) -> List<List<Text>> {
+  var sets: List<List<Text>> = [[]]
+  for leaf in leaves {
+    sets += sets.filter(set => set.size < max_size).map(set => set + [leaf])
+  }
+
+  sets
+}
+
+// Every tree that there is on these leaves.
+pub fn every_tree(leaves: [Text]) -> List<Plain> {
+  var families: List<List<List<Text>>> = [[]]
+  for group in plain(leaves, subsets(leaves, leaves.size)).groups {
+    fitting = families.filter(family => not family.any(other => conflict(group, other)))
+    families += fitting.map(family => family + [group])
+  }
+
+  families.map(family => plain(leaves, family))
 }
 
 pub fn leaf_names(count: Int) -> List<Text> { List.filled_by(count, number => "n{number}") }
@@ -86,12 +121,21 @@ fn with_leaf_moved(edit rng: random.Rng, tree: Plain, leaf: Str) -> Plain {
   plain(tree.leaves, sets)
 }
 
-// Variations on one tree, since unrelated trees would share almost no groups. A few are unrelated
-// all the same, and a few lack a leaf. All have the first leaf.
 pub fn rivals(edit rng: random.Rng, count: Int) -> List<Plain> {
   leaves = leaf_names(rng.between(1, 11))
+  rivals_on(edit rng, leaves, count, restless_count: 3)
+}
+
+// Variations on one tree, since unrelated trees would share almost no groups. A few are unrelated
+// all the same, and a few lack a leaf. All have the first leaf.
+pub fn rivals_on(
+  edit rng: random.Rng,
+  leaves: [Text],
+  count: Int,
+  restless_count: Int,
+) -> List<Plain> {
   base = random_tree(edit rng, leaves)
-  restless = rng.sample(leaves, min(leaves.size, 3))
+  restless = rng.sample(leaves, min(leaves.size, restless_count))
   var trees = List<Plain>()
   for _ in 0..count {
     var tree = if rng.chance(0.15) { random_tree(edit rng, leaves) } else { base }

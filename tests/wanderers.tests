@@ -42,23 +42,13 @@ test "leaves that wander together are only found together" {
   expect found.leaves == ["x", "y"] and found.agreed == 1 and found.gain == 2
 }
 
-fn subsets(leaves: [Text], max_size: Int) -> List<List<Text>> {
-  var sets: List<List<Text>> = [[]]
-  for leaf in leaves {
-    sets += sets.filter(set => set.size < max_size).map(set => set + [leaf])
-  }
-
-  sets
-}
-
 test "the best removal is the one that the model finds by trying every set" (seed: u32) {
   var rng = random.new(seed)
   trees = model.rivals(edit rng, rng.between(2, 4))
   common = model.on_common_leaves(trees)
   needed = rng.between(trees.size / 2 + 1, trees.size)
   max_leaves = rng.between(0, 3)
-  sets = subsets(common[0].leaves, max_leaves).sorted()
-  best = sets.min_by(set => (-model.gain(common, needed, set), set.size)) else panic("[] is a set")
+  best = model.best_removal(common, needed, max_leaves)
 
   found = concord.best_removal(trees.map(tree => tree.real()), max_leaves, :at_least(needed))
   expect found.leaves == best and found.gain == model.gain(common, needed, best)
