@@ -12,9 +12,10 @@ import ./core/assembly
 import ./core/census { Census }
 import ./core/conflicts
 import ./core/gains
+import ./core/links { Links, root }
 import ./core/newick
 import ./core/removal
-import ./core/shape { Links, Shape, root, support }
+import ./core/shape { Shape, support }
 
 // Why a question about several trees has no answer.
 pub type Problem = no_trees | no_common_leaves | bad_threshold(Int)

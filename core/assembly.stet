@@ -4,7 +4,8 @@ part proofs/assembly
 
 import ./census { Census, are_groups, id_finds_group, support_is_true }
 import ./leaf_sets { SetId }
-import ./shape { Links, Shape, root, support }
+import ./links { Links, root }
+import ./shape { Shape, support }
 
 // A shape, and the support of each of its groups.
 pub data Assembly { shape: Shape, supports: List<Int> }

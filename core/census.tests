@@ -1,4 +1,4 @@
-import ./shape { Links }
+import ./links { Links }
 
 test "a group is the same set in every shape, however its leaves are arranged inside it" {
   // These are (((0,1),2),3), ((0,(1,2)),3) and ((0,1),(2,3)).

@@ -1,6 +1,7 @@
 // Counts the groups of one shape that conflict with another shape, in linear time.
 
-import ./shape { Shape, Span, root }
+import ./links { root }
+import ./shape { Shape, Span }
 
 // Returns how many groups of `shape` overlap a group of `rival`, where neither holds the other.
 pub fn count(shape: Shape, rival: Shape) -> Int {

@@ -1,7 +1,8 @@
 // Newick, the usual text for trees, as in `((ant,bee),cat);`.
 
 import scan
-import ./shape { Links, Shape, root }
+import ./links { Links, root }
+import ./shape { Shape }
 
 // A tree as it was written. Its leaves are numbered in the order of their names here.
 pub data Written { names: List<Text>, links: Links }

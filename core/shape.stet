@@ -3,6 +3,8 @@
 // The leaves are lined up so that each group is a run of neighbors. That takes the same memory for
 // a chain as for a balanced tree, and nothing that reads it has to recurse.
 
+import ./links { Links, root }
+
 // The positions from `start` up to `end` in a Shape's order of leaves.
 pub data Span { start: Size, end: Size } where start <= end
 
@@ -18,31 +20,11 @@ pub type Shape {
 
 Shape is Equal
 
-// A tree as it's first put together. Its inner nodes are numbered from the root, which is 0 and is
-// its own parent, and each comes after its parent. A node may have one child, or none.
-pub data Links { leaf_parents: List<Size> = [], node_parents: List<Size> = [0] }
-
-pub const root: Size = 0
-
-// Adds an inner node, and returns its number.
-pub fn Links.add_node(edit self, parent: Size) -> Size {
-  require parent < @node_parents.size
-
-  @node_parents.push(parent)
-  @node_parents.size - 1
-}
-
-// Returns how many leaves are under each inner node.
-fn Links.node_sizes(self) -> List<Size> {
-  var sizes = List<Size>.filled(@node_parents.size, 0)
-  for parent in @leaf_parents { sizes[parent] += 1 }
-  for node in reverse 1..@node_parents.size { sizes[@node_parents[node]] += sizes[node] }
-  sizes
-}
-
 // Puts a tree into its one form. Placing the leaves from the lowest up, each with those of its
 // ancestors that have no place yet, orders the children without a sort.
 pub fn Shape.of(links: Links) -> Shape {
+  require links.is_valid()
+
   sizes = links.node_sizes()
   var order = List<Size>.filled(links.leaf_parents.size, 0), groups = List<Span>()
 
