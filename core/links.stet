@@ -67,6 +67,13 @@ pub spec fn Links.holds(self, node: Int, leaf: Int) -> Bool {
   0 <= leaf < @leaf_parents.size and is_under(@node_parents, @leaf_parents[leaf], node)
 }
 
+// Whether a node has two leaves or more, but not all of them.
+pub spec fn Links.is_group(self, node: Int) -> Bool {
+  (any a in 0..@leaf_parents.size {
+    any b in 0..a { @holds(node, a) and @holds(node, b) }
+  }) and any leaf in 0..@leaf_parents.size { not @holds(node, leaf) }
+}
+
 // Whether `node` is `ancestor`, or is anywhere below it.
 pub spec fn is_under(parents: [Size], node: Int, ancestor: Int) -> Bool {
   claim if result { ancestor <= node }

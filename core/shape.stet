@@ -3,7 +3,12 @@
 // The leaves are lined up so that each group is a run of neighbors. That takes the same memory for
 // a chain as for a balanced tree, and nothing that reads it has to recurse.
 
-import ./links { Links, root }
+part proofs/layout, proofs/placing
+
+import ./links {
+  Links, children_weight, is_under, parent_is_above, root, root_is_above, weight_changes,
+  weight_is_not_negative,
+}
 
 // The positions from `start` up to `end` in a Shape's order of leaves.
 pub data Span { start: Size, end: Size } where start <= end
@@ -16,7 +21,11 @@ pub type Shape {
   pub readonly order: List<Size>,
   // The groups of two leaves or more, short of all of them. Each comes before the groups inside it.
   pub readonly groups: List<Span>,
-} where every group in groups { group.end <= order.size }
+}
+  claim has_each_leaf_once(@order)
+  claim every group in @groups { group.end <= @order.size and 2 <= group.size() < @order.size }
+  claim are_nested_or_apart(@groups)
+  claim has_lowest_first(@order, @groups)
 
 Shape is Equal
 
@@ -24,6 +33,7 @@ Shape is Equal
 // ancestors that have no place yet, orders the children without a sort.
 pub fn Shape.of(links: Links) -> Shape {
   require links.is_valid()
+  claim result.has_nodes_of(links)
 
   sizes = links.node_sizes()
   var order = List<Size>.filled(links.leaf_parents.size, 0), groups = List<Span>()
@@ -32,27 +42,50 @@ pub fn Shape.of(links: Links) -> Shape {
   var next_free = List<Size?>.filled(sizes.size, none), unplaced = List<Size>()
   next_free[root] = 0
 
+  spec var layout = Layout.of_root(sizes)
   for leaf, leaf_parent in links.leaf_parents {
+    invariant layout.fits(links) and layout.positions.size == leaf and unplaced.is_empty()
+    invariant layout.is_kept_in(sizes, next_free, order) and layout.lists(groups)
+
     var ancestor = leaf_parent
     while next_free[ancestor] is none {
+      invariant layout.is_climb(links, unplaced, leaf, ancestor)
+      decreases ancestor
+
+      proof parent_is_above(links, leaf_parent, ancestor)
       unplaced.push(ancestor)
       ancestor = links.node_parents[ancestor]
     }
 
-    start = next_free[ancestor] else panic("the climb ends at a node that has been placed")
-    for node in reverse unplaced {
+    start = next_free[ancestor] else never
+    for at, node in reverse unplaced {
+      invariant layout.fits(links) and layout.positions.size == leaf
+      invariant layout.is_kept_in(sizes, next_free, order) and layout.lists(groups)
+      invariant layout.is_climb(links, unplaced[..at], leaf, ancestor)
+      invariant layout.is_placed(ancestor) and layout.next_free[ancestor] == start
+
+      proof placing_a_node_fits(layout, links, node)
+      spec groups_before = groups
       end = start + sizes[node]
       if 2 <= sizes[node] < sizes[ancestor] { groups.push(Span { start, end }) }
+      proof placing_a_node_lists(layout, links, node, groups_before, groups)
+      spec layout = layout.with_node(node, ancestor)
       next_free[ancestor] = end
+      next_free[node] = start
       ancestor = node
     }
 
     unplaced.clear()
+    proof placing_a_leaf_fits(layout, links)
+    spec layout = layout.with_leaf(leaf_parent)
     order[start] = leaf
     next_free[leaf_parent] = start + 1
   }
 
+  spec unsorted = groups
   groups.sort_by_int(group => group.start)  // The sort is stable, so outer groups stay first.
+  proof sorting_keeps_outer_first(unsorted, groups)
+  proof full_layout_is_a_shape(layout, links, order, groups)
   Shape { order, groups }
 }
 
@@ -112,6 +145,84 @@ pub fn Shape.bounds(self, numbers: [Size]) -> List<Bounds> {
 }
 
 // The claims about groups are written in these terms.
+
+// Where a leaf is in an order, or -1 if it isn't there.
+pub spec fn position_in(order: [Size], leaf: Int) -> Int {
+  opaque
+
+  claim result == -1 or (0 <= result < order.size and order[result] == leaf)
+  claim if order.any(other => other == leaf) { result >= 0 }
+
+  order.find_where(other => other == leaf) else -1
+}
+
+pub spec fn Span.covers(self, position: Int) -> Bool { @start <= position < @end }
+
+pub spec fn Span.is_within(self, outer: Span) -> Bool {
+  outer.start <= @start and @end <= outer.end
+}
+
+pub spec fn is_in(order: [Size], group: Span, leaf: Int) -> Bool {
+  group.covers(position_in(order, leaf))
+}
+
+// Whether a leaf is in one of this shape's groups.
+pub spec fn Shape.holds(self, group: Span, leaf: Int) -> Bool { is_in(@order, group, leaf) }
+
+// The leaves are the numbers below `order.size`, and each has one position.
+spec fn has_each_leaf_once(order: [Size]) -> Bool {
+  (every position, leaf in order { leaf < order.size and position_in(order, leaf) == position })
+    and every leaf in 0..order.size { position_in(order, leaf) >= 0 }
+}
+
+// Each group is wholly before a later one, or else holds it and more. So none is repeated.
+pub spec fn are_nested_or_apart(groups: [Span]) -> Bool {
+  every at, later in groups {
+    every earlier in 0..at {
+      groups[earlier].end <= later.start
+        or (later.is_within(groups[earlier]) and later != groups[earlier])
+    }
+  }
+}
+
+// Children are in the order of their lowest leaves. So a leaf only comes before a lower one if a
+// group ties it to one that's lower still.
+pub spec fn has_lowest_first(order: [Size], groups: [Span]) -> Bool {
+  opaque
+
+  every high in 0..order.size {
+    every low in 0..high {
+      position_in(order, low) < position_in(order, high) or is_tied_ahead(order, groups, high, low)
+    }
+  }
+}
+
+pub spec fn is_tied_ahead(order: [Size], groups: [Span], high: Int, low: Int) -> Bool {
+  any group in groups {
+    is_in(order, group, high)
+      and not is_in(order, group, low)
+      and any lower in 0..low { is_in(order, group, lower) }
+  }
+}
+
+// Whether the groups are just those nodes of `links` that have two leaves or more, but not all.
+pub spec fn Shape.has_nodes_of(self, links: Links) -> Bool { are_nodes_of(@order, @groups, links) }
+
+spec fn are_nodes_of(order: [Size], groups: [Span], links: Links) -> Bool {
+  order.size == links.leaf_parents.size
+    and (every group in groups {
+      any node in 0..links.node_parents.size { is_node(order, group, links, node) }
+    })
+    and every node in 0..links.node_parents.size {
+      if links.is_group(node) {
+        any group in groups { is_node(order, group, links, node) }
+      }
+    }
+}
+
+pub spec fn is_node(order: [Size], group: Span, links: Links, node: Int) -> Bool {
+  every leaf in 0..order.size { is_in(order, group, leaf) == links.holds(node, leaf) }
+}
 
 pub spec fn same_leaves(a: [Size], b: [Size]) -> Bool {
   (every leaf in a { b.has(leaf) }) and every leaf in b { a.has(leaf) }

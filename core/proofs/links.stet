@@ -27,3 +27,25 @@ proof fn root_weight_is_ignored(parents: [Size], a: [Int], b: [Int]) {
     children_weight(parents, a, node) == children_weight(parents, b, node)
   }
 }
+
+pub proof fn weight_is_not_negative(parents: [Size], weights: [Int], node: Int) {
+  require weights.size == parents.size, every weight in weights { weight >= 0 }
+  claim children_weight(parents, weights, node) >= 0
+}
+
+pub proof fn root_is_above(links: Links, node: Int) {
+  require links.is_valid(), 0 <= node < links.node_parents.size
+  claim is_under(links.node_parents, node, root)
+  decreases node
+
+  if node != root { root_is_above(links, links.node_parents[node]) }
+}
+
+pub proof fn parent_is_above(links: Links, node: Int, ancestor: Int) {
+  require links.is_valid(), 0 <= node < links.node_parents.size, root < ancestor
+  require is_under(links.node_parents, node, ancestor)
+  claim is_under(links.node_parents, node, links.node_parents[ancestor])
+  decreases node
+
+  if node != ancestor { parent_is_above(links, links.node_parents[node], ancestor) }
+}
