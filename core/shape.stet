@@ -3,7 +3,7 @@
 // The leaves are lined up so that each group is a run of neighbors. That takes the same memory for
 // a chain as for a balanced tree, and nothing that reads it has to recurse.
 
-part proofs/layout, proofs/placing
+part proofs/layout, proofs/placing, proofs/shape
 
 import ./links {
   Links, children_weight, is_under, parent_is_above, root, root_is_above, weight_changes,
@@ -28,6 +28,17 @@ pub type Shape {
   claim has_lowest_first(@order, @groups)
 
 Shape is Equal
+
+pub proof fn has_one_form(a: Shape, b: Shape) {
+  require a.order.size == b.order.size
+  claim (a == b) == (a.has_groups_of(b) and b.has_groups_of(a))
+
+  if a.has_groups_of(b) and b.has_groups_of(a) {
+    groups_match(a, b)
+    groups_match(b, a)
+    same_groups_same_shape(a, b)
+  }
+}
 
 // Puts a tree into its one form. Placing the leaves from the lowest up, each with those of its
 // ancestors that have no place yet, orders the children without a sort.
@@ -168,6 +179,11 @@ pub spec fn is_in(order: [Size], group: Span, leaf: Int) -> Bool {
 
 // Whether a leaf is in one of this shape's groups.
 pub spec fn Shape.holds(self, group: Span, leaf: Int) -> Bool { is_in(@order, group, leaf) }
+
+// Whether a group of this shape has the same leaves as a group of another.
+pub spec fn Shape.matches(self, group: Span, other: Shape, theirs: Span) -> Bool {
+  every leaf in 0..@order.size { @holds(group, leaf) == other.holds(theirs, leaf) }
+}
 
 // The leaves are the numbers below `order.size`, and each has one position.
 spec fn has_each_leaf_once(order: [Size]) -> Bool {

@@ -1,0 +1,93 @@
+// What follows from a shape's claims.
+
+part of shape
+
+pub proof fn held_leaves_are_listed(shape: Shape, group: Span) {
+  require group.end <= shape.order.size
+  claim every leaf: Size { shape.leaves_in(group).has(leaf) == shape.holds(group, leaf) }
+
+  prove every leaf in 0..shape.order.size {
+    if shape.holds(group, leaf) {
+      shape.leaves_in(group)[position_in(shape.order, leaf) - group.start] == leaf
+    }
+  }
+}
+
+pub proof fn matching_is_same_leaves(a: Shape, ours: Span, b: Shape, theirs: Span) {
+  require a.order.size == b.order.size, ours.end <= a.order.size, theirs.end <= b.order.size
+  claim same_leaves(a.leaves_in(ours), b.leaves_in(theirs)) == a.matches(ours, b, theirs)
+
+  held_leaves_are_listed(a, ours)
+  held_leaves_are_listed(b, theirs)
+}
+
+spec fn Shape.is_matched_in(self, other: Shape) -> Bool {
+  @order.size == other.order.size and every group in @groups {
+    any theirs in other.groups { @matches(group, other, theirs) }
+  }
+}
+
+proof fn groups_match(a: Shape, b: Shape) {
+  require a.order.size == b.order.size, b.has_groups_of(a)
+  claim a.is_matched_in(b)
+
+  prove every ours in a.groups {
+    every theirs in b.groups {
+      if same_leaves(b.leaves_in(theirs), a.leaves_in(ours)) { a.matches(ours, b, theirs) }
+    }
+  } by {
+    matching_is_same_leaves(a, ours, b, theirs)
+  }
+}
+
+spec fn Shape.is_before(self, first: Int, second: Int) -> Bool {
+  position_in(@order, first) < position_in(@order, second)
+}
+
+// If the higher leaf is first, a group ties it to a third that's lower than both. That group is a
+// run in both shapes, so they agree on the higher leaf if they agree on the third.
+proof fn same_leaf_is_first(a: Shape, b: Shape, high: Int, low: Int) {
+  require a.is_matched_in(b), b.is_matched_in(a), 0 <= low < high < a.order.size
+  claim a.is_before(high, low) == b.is_before(high, low)
+  decreases high
+
+  prove every lower in 0..low { a.is_before(low, lower) == b.is_before(low, lower) } by {
+    same_leaf_is_first(a, b, low, lower)
+  }
+}
+
+proof fn same_groups_same_order(a: Shape, b: Shape, count: Int) {
+  require a.is_matched_in(b), b.is_matched_in(a), 0 <= count <= a.order.size
+  claim every position in 0..count { a.order[position] == b.order[position] }
+  decreases count
+
+  if count > 0 {
+    same_groups_same_order(a, b, count - 1)
+    (ours, theirs) = (a.order[count - 1], b.order[count - 1])
+    if ours != theirs {
+      same_leaf_is_first(a, b, max(ours, theirs), min(ours, theirs))
+    }
+  }
+}
+
+proof fn same_groups_same_shape(a: Shape, b: Shape) {
+  require a.is_matched_in(b), b.is_matched_in(a)
+  claim a == b
+
+  same_groups_same_order(a, b, a.order.size)
+  prove a.order == b.order
+  prove every ours in a.groups {
+    every theirs in b.groups {
+      if a.matches(ours, b, theirs) { ours == theirs }
+    }
+  } by {
+    prove a.holds(ours, a.order[ours.start]) and a.holds(ours, a.order[ours.end - 1])
+    prove b.holds(theirs, b.order[theirs.start]) and b.holds(theirs, b.order[theirs.end - 1])
+  }
+
+  same_members_sorted(
+    a.groups,
+    b.groups,
+    (x, y) => x.start < y.start or (x.start == y.start and x.end > y.end),
+  )
+}
