@@ -3,7 +3,7 @@
 // The leaves are lined up so that each group is a run of neighbors. That takes the same memory for
 // a chain as for a balanced tree, and nothing that reads it has to recurse.
 
-part proofs/layout, proofs/placing, proofs/shape
+part proofs/layout, proofs/placing, proofs/shape, proofs/linking
 
 import ./links {
   Links, children_weight, is_under, parent_is_above, root, root_is_above, weight_changes,
@@ -105,14 +105,30 @@ pub fn Shape.leaves_in(self, group: Span) -> [Size] { @order[group.start..group.
 
 // Returns the tree as links, in which the group at position i is node i + 1.
 pub fn Shape.links(self) -> Links {
+  claim result.is_valid() and @has_links(result)
+
   var links = Links { leaf_parents: List.filled(@order.size, root) }, open_node = root
   for position, leaf in @order {
+    invariant @is_linked_up_to(links, position) and @is_open(links, open_node, position)
+    invariant @has_opened(links, position, position)
+
     while @groups.get(links.node_parents.size - 1) is some(next) and next.start == position {
+      invariant @is_linked_up_to(links, position) and @is_open(links, open_node, position)
+      invariant @has_opened(links, position + 1, position)
+      decreases @groups.size + 1 - links.node_parents.size
+
       open_node = links.add_node(open_node)
     }
 
     links.leaf_parents[leaf] = open_node
     while open_node != root and @groups[open_node - 1].end == position + 1 {
+      invariant open_node < links.node_parents.size and @span_of(open_node).covers(position)
+      invariant every node in open_node + 1..links.node_parents.size {
+        @span_of(node).end <= position + 1
+      }
+
+      decreases open_node
+
       open_node = links.node_parents[open_node]
     }
   }
@@ -122,9 +138,14 @@ pub fn Shape.links(self) -> Links {
 
 // Returns the shape on just these leaves, which are numbered anew by their positions in the list.
 pub fn Shape.select(self, leaves: [Size]) -> Shape {
+  claim result.is_selection(self, leaves)
+
   var links = @links()
+  spec whole = links
   links.leaf_parents = leaves.map(leaf => links.leaf_parents[leaf])
-  Shape.of(links)
+  selected = Shape.of(links)
+  proof nodes_are_selected(self, whole, leaves, links, selected)
+  selected
 }
 
 // The least and the greatest of some numbers.
@@ -261,4 +282,45 @@ pub spec fn Shape.has_groups_of(self, other: Shape) -> Bool {
 // How many of the shapes have these leaves as a group.
 pub spec fn support(shapes: [Shape], leaves: [Size]) -> Int {
   shapes.count(shape => shape.has_group(leaves))
+}
+
+// The positions under a node of `links()`.
+pub spec fn Shape.span_of(self, node: Int) -> Span {
+  if 0 < node <= @groups.size { @groups[node - 1] } else { Span { start: 0, end: @order.size } }
+}
+
+// Whether the parent of each leaf and each group is the smallest group around it.
+pub spec fn Shape.has_links(self, links: Links) -> Bool {
+  links.node_parents.size == @groups.size + 1 and @is_linked_up_to(links, @order.size)
+}
+
+// Whether this is `whole` on just these leaves: its groups are what's left of those of `whole`,
+// wherever that's two leaves or more, but not all.
+pub spec fn Shape.is_selection(self, whole: Shape, leaves: [Size]) -> Bool {
+  @order.size == leaves.size
+    and (every group in @groups {
+      any source in whole.groups { @is_left_of(group, whole, source, leaves) }
+    })
+    and every source in whole.groups {
+      if whole.survives(source, leaves) {
+        any group in @groups { @is_left_of(group, whole, source, leaves) }
+      }
+    }
+}
+
+pub spec fn Shape.is_left_of(
+  self,
+  group: Span,
+  whole: Shape,
+  source: Span,
+  leaves: [Size],
+) -> Bool {
+  every number, leaf in leaves { @holds(group, number) == whole.holds(source, leaf) }
+}
+
+// Whether a group has two or more of these leaves, but not all of them.
+pub spec fn Shape.survives(self, group: Span, leaves: [Size]) -> Bool {
+  (any a in 0..leaves.size {
+    any b in 0..a { @holds(group, leaves[a]) and @holds(group, leaves[b]) }
+  }) and any leaf in leaves { not @holds(group, leaf) }
 }

@@ -91,3 +91,17 @@ proof fn same_groups_same_shape(a: Shape, b: Shape) {
     (x, y) => x.start < y.start or (x.start == y.start and x.end > y.end),
   )
 }
+
+// A group has two leaves or more, but not all.
+pub proof fn group_is_proper(shape: Shape, group: Span) {
+  require shape.groups.has(group)
+  claim any a in 0..shape.order.size {
+    any b in 0..a { shape.holds(group, a) and shape.holds(group, b) }
+  }
+
+  claim any leaf in 0..shape.order.size { not shape.holds(group, leaf) }
+
+  (first, second) = (shape.order[group.start], shape.order[group.start + 1])
+  prove shape.holds(group, max(first, second)) and shape.holds(group, min(first, second))
+  prove not shape.holds(group, shape.order[if group.start == 0 { group.end } else { 0 }])
+}
