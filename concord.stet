@@ -5,7 +5,7 @@
 
 pub module
 
-part tree, compare, consensus, wanderers
+part tree, compare, consensus, wanderers, terms, proofs/tree
 
 import scan
 import ./core/assembly
@@ -15,7 +15,7 @@ import ./core/gains
 import ./core/links { Links, root }
 import ./core/newick
 import ./core/removal
-import ./core/shape { Shape, support }
+import ./core/shape { Shape, Span, support }
 
 // Why a question about several trees has no answer.
 pub type Problem = no_trees | no_common_leaves | bad_threshold(Int)
@@ -35,18 +35,66 @@ Problem is Shown {
 data Aligned { leaves: List<Text>, left_out: List<Text>, shapes: List<Shape> }
 
 fn align(trees: [Tree]) -> Aligned {
-  claim if succeeds { result.shapes.size == trees.size }
+  claim succeeds == has_common_leaf(trees)
+  claim if fails problem {
+    problem == if trees.is_empty() { Problem.no_trees } else { Problem.no_common_leaves }
+  }
+
+  claim if succeeds { result.leaves.size > 0 and are_common(trees, result.leaves) }
+  claim if succeeds { are_left_out(trees, result.left_out) }
+  claim if succeeds {
+    result.shapes.size == trees.size
+      and every which, tree in trees { tree.restricts_to(result.leaves, result.shapes[which]) }
+  }
 
   if trees.is_empty() { fail Problem.no_trees }
 
-  var tree_counts = Map<Text, Int>()
-  for tree in trees {
-    for leaf in tree.leaves { tree_counts.increment(leaf) }
-  }
-
+  tree_counts = count_trees(trees)
   leaves = trees[0].leaves.filter(leaf => tree_counts[leaf] == trees.size)
   if leaves.is_empty() { fail Problem.no_common_leaves }
 
-  left_out = tree_counts.filter((_, count) => count < trees.size).keys().sorted()
-  Aligned { shapes: trees.map(tree => tree.shape_on(leaves)), leaves, left_out }
+  Aligned {
+    shapes: trees.map(tree => tree.shape_on(leaves)),
+    leaves,
+    left_out: rarer_than(tree_counts, trees.size),
+  }
+}
+
+// Returns the names whose counts are below `limit`, in ascending order.
+fn rarer_than(counts: Map<Text, Int>, limit: Int) -> List<Text> {
+  claim is_ascending(result)
+  claim every name: Text {
+    result.has(name) == (counts.get(name) is some(count) and count < limit)
+  }
+
+  counts.keys().filter(name => counts[name] < limit).sorted()
+}
+
+// Returns how many of the trees have each leaf.
+fn count_trees(trees: [Tree]) -> Map<Text, Int> {
+  claim every name: Text {
+    count = trees.count(tree => tree.leaves.has(name))
+    (result.get(name) else 0) == count and result.has(name) == (count > 0)
+  }
+
+  var counts = Map<Text, Int>()
+  for which, tree in trees {
+    invariant every name: Text {
+      count = trees[..which].count(done => done.leaves.has(name))
+      (counts.get(name) else 0) == count and counts.has(name) == (count > 0)
+    }
+
+    spec before = counts
+    for at, leaf in tree.leaves {
+      invariant every name: Text {
+        is_counted = number_of(tree.leaves, name) < at
+        (counts.get(name) else 0) == (before.get(name) else 0) + Int(is_counted)
+          and counts.has(name) == (before.has(name) or is_counted)
+      }
+
+      counts.increment(leaf)
+    }
+  }
+
+  counts
 }

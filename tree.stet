@@ -9,6 +9,7 @@ pub type Tree {
   pub readonly leaves: List<Text>,
   shape: Shape,
 }
+  claim @leaves.size > 0 and is_ascending(@leaves) and @shape.order.size == @leaves.size
 
 Tree is Equal
 
@@ -135,12 +136,24 @@ pub fn Tree.group_count(self) -> Size { @shape.groups.size }
 
 // Returns the tree on those of its leaves that are named. It fails if none is.
 pub fn Tree.restricted_to(self, names: [Text]) -> Tree fails InvalidTree {
+  claim succeeds == @leaves.any(leaf => names.has(leaf))
+  claim if succeeds {
+    result.leaves == @leaves.filter(leaf => names.has(leaf))
+      and @restricts_to(result.leaves, result.shape)
+  }
+
   named = Set.of(names)
   @keeping(leaf => named.has(leaf))
 }
 
 // Returns the tree on those of its leaves that aren't named. It fails if all are.
 pub fn Tree.without(self, names: [Text]) -> Tree fails InvalidTree {
+  claim succeeds == @leaves.any(leaf => not names.has(leaf))
+  claim if succeeds {
+    result.leaves == @leaves.filter(leaf => not names.has(leaf))
+      and @restricts_to(result.leaves, result.shape)
+  }
+
   named = Set.of(names)
   @keeping(leaf => not named.has(leaf))
 }
@@ -153,10 +166,20 @@ fn Tree.keeping(self, is_kept: fn(Str) -> Bool) -> Tree {
 
 // Returns the shape on some of this tree's leaves, which have to be in ascending order.
 fn Tree.shape_on(self, names: [Text]) -> Shape {
+  proved require is_ascending(names) and every name in names { @leaves.has(name) }
+  claim @restricts_to(names, result)
+
+  proof if names.size == @leaves.size { all_leaves_keep_the_shape(self, names) }
   if names.size == @leaves.size { return @shape }
 
+  proof numbers_ascend(@leaves, names)
+  proof names_have_their_numbers(@leaves)
   var numbers = List<Size>()
   for number, leaf in @leaves {
+    invariant numbers.size <= names.size
+    invariant every at, found in numbers { found == number_of(@leaves, names[at]) }
+    invariant if numbers.size < names.size { number <= number_of(@leaves, names[numbers.size]) }
+
     if numbers.size < names.size and names[numbers.size] == leaf { numbers.push(number) }
   }
 
