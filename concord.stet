@@ -15,7 +15,10 @@ import ./core/gains
 import ./core/links { Links, root }
 import ./core/newick
 import ./core/removal
-import ./core/shape { Shape, Span, support }
+import ./core/shape {
+  Shape, Span, group_is_proper, has_one_form, held_leaves_are_listed, matching_is_same_leaves,
+  same_leaves, support,
+}
 
 // Why a question about several trees has no answer.
 pub type Problem = no_trees | no_common_leaves | bad_threshold(Int)

@@ -23,6 +23,46 @@ spec fn Tree.holds(self, group: Span, name: Text) -> Bool {
   @shape.holds(group, number_of(@leaves, name))
 }
 
+// Whether these are the leaves in one of the tree's groups, in ascending order.
+spec fn Tree.lists(self, group: Span, names: [Text]) -> Bool {
+  is_ascending(names) and every name: Text { names.has(name) == @holds(group, name) }
+}
+
+// Whether every group of `other` is a group of this tree too.
+spec fn Tree.has_groups_of(self, other: Tree) -> Bool {
+  every theirs in other.shape.groups {
+    any group in @shape.groups {
+      every name in @leaves { @holds(group, name) == other.holds(theirs, name) }
+    }
+  }
+}
+
+spec fn can_be_leaves(names: [Text]) -> Bool {
+  names.size > 0 and not names.has("") and names.all_distinct(name => name)
+}
+
+// Whether these are the tree's leaves, in any order.
+spec fn Tree.has_just(self, names: [Text]) -> Bool {
+  (every name in names { @leaves.has(name) }) and every leaf in @leaves { names.has(leaf) }
+}
+
+// Whether the tree's groups are just those nodes of `links` that have two leaves or more, but not
+// all. `names` has the name of each leaf of `links`.
+spec fn Tree.has_nodes_of(self, links: Links, names: [Text]) -> Bool {
+  (every group in @shape.groups {
+    any node in 0..links.node_parents.size { @is_node(group, links, names, node) }
+  })
+    and every node in 0..links.node_parents.size {
+      if links.is_group(node) {
+        any group in @shape.groups { @is_node(group, links, names, node) }
+      }
+    }
+}
+
+spec fn Tree.is_node(self, group: Span, links: Links, names: [Text], node: Int) -> Bool {
+  every leaf, name in names { @holds(group, name) == links.holds(node, leaf) }
+}
+
 // Whether `shape` is this tree on just these leaves, which it numbers by their positions. Its
 // groups are what's left of the tree's, wherever that's two leaves or more, but not all.
 spec fn Tree.restricts_to(self, names: [Text], shape: Shape) -> Bool {

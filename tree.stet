@@ -13,6 +13,18 @@ pub type Tree {
 
 Tree is Equal
 
+// The order of children never matters: a tree keeps nothing but its leaves and its groups, so no
+// answer can depend on anything else.
+pub proof fn trees_are_their_groups(a: Tree, b: Tree) {
+  claim (a == b) == (a.leaves == b.leaves and a.has_groups_of(b) and b.has_groups_of(a))
+
+  if a.leaves == b.leaves {
+    groups_match_by_name(a, b)
+    groups_match_by_name(b, a)
+    has_one_form(a.shape, b.shape)
+  }
+}
+
 // Why some leaves and groups don't make a tree.
 pub type InvalidTree =
   | no_leaves
@@ -106,17 +118,27 @@ pub fn Tree.from_merges(leaves: [Text], merges: [(Int, Int)]) -> Tree fails Inva
 
 // Makes a tree whose leaves have these names, in the order that `links` has them.
 fn Tree.from_links(names: [Text], take links: Links) -> Tree {
+  require links.leaf_parents.size == names.size
+  claim succeeds == can_be_leaves(names)
+  claim never fails :conflicting_group(_)
+  claim if succeeds { result.has_just(names) and result.has_nodes_of(links, names) }
+
   if names.is_empty() { fail InvalidTree.no_leaves }
   if names.has("") { fail InvalidTree.empty_name }
 
   by_name = names.sorted_indexes((a, b) => a < b)
   leaves = by_name.map(at => names[at])
   for at in 1..leaves.size {
+    invariant is_ascending(leaves[..at])
+
     if leaves[at - 1] == leaves[at] { fail InvalidTree.repeated_leaf(leaves[at]) }
   }
 
+  spec given = links
   links.leaf_parents = by_name.map(at => links.leaf_parents[at])
-  Tree { leaves, shape: Shape.of(links) }
+  tree = Tree { leaves, shape: Shape.of(links) }
+  proof sorting_keeps_the_nodes(tree, names, by_name, given, links)
+  tree
 }
 
 fn numbers_by_name(names: [Text]) -> Map<Text, Size> {
@@ -128,7 +150,22 @@ fn numbers_by_name(names: [Text]) -> Map<Text, Size> {
 // Returns the leaves of each group, in ascending order. A group comes before those inside it.
 // Single leaves and the whole tree aren't groups, since every tree has them.
 pub fn Tree.groups(self) -> List<List<Text>> {
-  @shape.groups.map(group => @shape.leaves_in(group).sorted().map(leaf => @leaves[leaf]))
+  claim result.size == @shape.groups.size
+  claim every at, names in result { @lists(@shape.groups[at], names) }
+
+  @shape.groups.map(group => @names_in(group))
+}
+
+fn Tree.names_in(self, group: Span) -> List<Text> {
+  require group.end <= @shape.order.size
+  claim @lists(group, result)
+
+  numbers = @shape.leaves_in(group).sorted()
+  proof held_leaves_are_listed(@shape, group)
+  proof names_have_their_numbers(@leaves)
+  prove numbers.all_distinct(leaf => leaf)
+  prove every leaf: Size { numbers.has(leaf) == @shape.holds(group, leaf) }
+  numbers.map(leaf => @leaves[leaf])
 }
 
 // Returns how many groups there are, without listing their leaves.

@@ -24,3 +24,58 @@ proof fn all_leaves_keep_the_shape(tree: Tree, names: [Text]) {
   names_have_their_numbers(names)
   prove every group in tree.shape.groups { tree.leaves_as(group, names, tree.shape, group) }
 }
+
+proof fn groups_match_by_name(a: Tree, b: Tree) {
+  require a.leaves == b.leaves
+  claim a.has_groups_of(b) == a.shape.has_groups_of(b.shape)
+
+  names_have_their_numbers(a.leaves)
+  prove every ours in a.shape.groups {
+    every theirs in b.shape.groups {
+      same_leaves(a.shape.leaves_in(ours), b.shape.leaves_in(theirs))
+        == every name in a.leaves { a.holds(ours, name) == b.holds(theirs, name) }
+    }
+  } by {
+    matching_is_same_leaves(a.shape, ours, b.shape, theirs)
+    prove every leaf, name in a.leaves {
+      a.holds(ours, name) == a.shape.holds(ours, leaf)
+        and b.holds(theirs, name) == b.shape.holds(theirs, leaf)
+    }
+  }
+}
+
+proof fn sorting_keeps_the_nodes(
+  tree: Tree,
+  names: [Text],
+  by_name: [Int],
+  given: Links,
+  sorted: Links,
+) {
+  require by_name.size == names.size,
+    tree.leaves.size == names.size,
+    given.leaf_parents.size == names.size
+  require sorted.node_parents == given.node_parents, tree.shape.has_nodes_of(sorted)
+  require every number, at in by_name {
+    0 <= at < names.size
+      and tree.leaves[number] == names[at]
+      and sorted.leaf_parents[number] == given.leaf_parents[at]
+  }
+
+  require every at in 0..names.size { by_name.has(at) }
+  claim tree.has_nodes_of(given, names)
+
+  names_have_their_numbers(tree.leaves)
+  prove every at, name in names {
+    number_of(tree.leaves, name) < names.size and by_name[number_of(tree.leaves, name)] == at
+  }
+
+  prove every node in 0..given.node_parents.size {
+    every at, name in names {
+      given.holds(node, at) == sorted.holds(node, number_of(tree.leaves, name))
+    }
+  }
+
+  prove every node in 0..given.node_parents.size {
+    if given.is_group(node) { sorted.is_group(node) }
+  }
+}
