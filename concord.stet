@@ -5,14 +5,15 @@
 
 pub module
 
-part tree, compare, consensus, wanderers, terms, proofs/tree
+part tree, compare, consensus, wanderers, terms, proofs/tree, proofs/from_groups
 
 import scan
 import ./core/assembly
 import ./core/census { Census }
 import ./core/conflicts
 import ./core/gains
-import ./core/links { Links, root }
+import ./core/links { Links, root, root_is_above }
+import ./core/nesting
 import ./core/newick
 import ./core/removal
 import ./core/shape {

@@ -108,3 +108,40 @@ spec fn are_left_out(trees: [Tree], names: [Text]) -> Bool {
     names.has(name) == (trees.any(tree => tree.leaves.has(name)) and not is_common(trees, name))
   }
 }
+
+spec fn are_among(groups: [List<Text>], leaves: [Text]) -> Bool {
+  every group in groups {
+    every name in group { leaves.has(name) }
+  }
+}
+
+// Whether two groups overlap, and neither holds the other.
+spec fn conflict(a: [Text], b: [Text]) -> Bool {
+  (any name in a { b.has(name) })
+    and (any name in a { not b.has(name) })
+    and any name in b { not a.has(name) }
+}
+
+spec fn has_conflict(groups: [List<Text>]) -> Bool {
+  any a in groups {
+    any b in groups { conflict(a, b) }
+  }
+}
+
+// Whether the tree's groups are just those of these that have two leaves or more, but not all.
+spec fn Tree.is_made_of(self, groups: [List<Text>]) -> Bool {
+  (every group in @shape.groups {
+    any names in groups { @is_named(group, names) }
+  })
+    and every names in groups {
+      if (any a in names {
+        any b in names { a != b }
+      }) and any leaf in @leaves { not names.has(leaf) } {
+        any group in @shape.groups { @is_named(group, names) }
+      }
+    }
+}
+
+spec fn Tree.is_named(self, group: Span, names: [Text]) -> Bool {
+  every leaf in @leaves { @holds(group, leaf) == names.has(leaf) }
+}

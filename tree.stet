@@ -78,24 +78,38 @@ fn read_tree(edit input: scan.Scanner) -> Tree {
 // Makes a tree from its groups, which may come in any order. A group that's repeated, or that has
 // fewer than two leaves or all of them, adds nothing.
 pub fn Tree.from_groups(leaves: [Text], groups: [List<Text>]) -> Tree fails InvalidTree {
-  numbers = numbers_by_name(leaves)
-  members = groups.map(group => Set.of(group.map(name => {
-    numbers.get(name) else fail InvalidTree.unknown_leaf(name)
-  })))
-
-  // With the largest groups first, the leaves of one that fits all have the same parent so far.
-  var links = Links { leaf_parents: List.filled(leaves.size, root) }
-  for at in members.sorted_indexes((a, b) => a.size > b.size) {
-    if members[at].is_empty() { continue }
-    parent = links.leaf_parents[members[at].key_at(0)]
-    node = links.add_node(parent)
-    for leaf in members[at] {
-      if links.leaf_parents[leaf] != parent { fail InvalidTree.conflicting_group(at) }
-      links.leaf_parents[leaf] = node
-    }
+  // Groups are refused as conflicting only if two overlap in part, which no tree's groups do.
+  claim succeeds
+    == (can_be_leaves(leaves) and are_among(groups, leaves) and not has_conflict(groups))
+  claim if fails :conflicting_group(at) and can_be_leaves(leaves) {
+    groups.get(at) is some(group) and groups.any(other => conflict(group, other))
   }
 
-  Tree.from_links(leaves, links)
+  claim if succeeds { result.has_just(leaves) and result.is_made_of(groups) }
+
+  members = members_of(groups, leaves)
+  proof if can_be_leaves(leaves) { members_conflict_as_groups_do(leaves, groups, members) }
+  links = nesting.link(leaves.size, members) catch overlap {
+    fail InvalidTree.conflicting_group(overlap.at)
+  }
+
+  spec nested = links
+  tree = Tree.from_links(leaves, links)
+  proof nodes_are_the_groups(tree, leaves, groups, members, nested)
+  tree
+}
+
+// Returns the leaves of each group, as their positions in `leaves`.
+fn members_of(groups: [List<Text>], leaves: [Text]) -> List<Set<Size>> {
+  claim succeeds == are_among(groups, leaves)
+  claim never fails :conflicting_group(_)
+  claim if succeeds { result.all(set => set.all(leaf => leaf < leaves.size)) }
+  claim if succeeds and can_be_leaves(leaves) { are_members(leaves, groups, result) }
+
+  numbers = numbers_by_name(leaves)
+  groups.map(group => Set.of(group.map(name => {
+    numbers.get(name) else fail InvalidTree.unknown_leaf(name)
+  })))
 }
 
 // Makes a tree from the merges of a clustering run, numbered as in SciPy's linkage matrix: the
@@ -142,6 +156,9 @@ fn Tree.from_links(names: [Text], take links: Links) -> Tree {
 }
 
 fn numbers_by_name(names: [Text]) -> Map<Text, Size> {
+  claim every name: Text { result.has(name) == names.has(name) }
+  claim every name, number in result { number < names.size and names[number] == name }
+
   var numbers = Map<Text, Size>()
   for number, name in names { numbers[name] = number }
   numbers

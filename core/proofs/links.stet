@@ -49,3 +49,30 @@ pub proof fn parent_is_above(links: Links, node: Int, ancestor: Int) {
 
   if node != ancestor { parent_is_above(links, links.node_parents[node], ancestor) }
 }
+
+pub proof fn new_node_keeps_ancestors(before: [Size], after: [Size], node: Int, ancestor: Int) {
+  require before.is_prefix_of(after), node < before.size
+  claim is_under(after, node, ancestor) == is_under(before, node, ancestor)
+  decreases max(node, 0)
+
+  if 0 < node and before[node] < node {
+    new_node_keeps_ancestors(before, after, before[node], ancestor)
+  }
+}
+
+// Two nodes above the same one are on one path from the root.
+pub proof fn ancestors_are_in_line(parents: [Size], node: Int, inner: Int, outer: Int) {
+  require is_under(parents, node, inner), is_under(parents, node, outer), outer <= inner
+  claim is_under(parents, inner, outer)
+  decreases max(node, 0)
+
+  if node != inner { ancestors_are_in_line(parents, parents[node], inner, outer) }
+}
+
+pub proof fn under_is_transitive(parents: [Size], node: Int, inner: Int, outer: Int) {
+  require is_under(parents, node, inner), is_under(parents, inner, outer)
+  claim is_under(parents, node, outer)
+  decreases max(node, 0)
+
+  if node != inner { under_is_transitive(parents, parents[node], inner, outer) }
+}
