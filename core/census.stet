@@ -2,8 +2,10 @@
 
 part proofs/census
 
-import ./leaf_sets { LeafSets, SetId, empty }
-import ./shape { Shape, same_leaves, support }
+import ./leaf_sets { Leaf, LeafSets, SetId, empty }
+import ./shape {
+  Shape, are_aligned, held_leaves_are_listed, matching_is_same_leaves, same_leaves, support,
+}
 
 pub type Census {
   pub readonly shapes: [Shape],
@@ -13,13 +15,14 @@ pub type Census {
   // For each set that's a group, how many of the shapes have it.
   pub readonly supports: Map<SetId, Int>,
 }
-  claim @groups.size == @shapes.size
+  claim are_aligned(@shapes) and @groups.size == @shapes.size
   claim every which in 0..@shapes.size { are_groups(@sets, @groups[which], @shapes[which]) }
   claim every set: SetId {
     (@supports.get(set) else 0) == @groups.count(sets => sets.has(set))
   }
 
 pub fn Census.of(shapes: [Shape]) -> Census {
+  proved require are_aligned(shapes)
   claim identical(result.shapes, shapes)
 
   var sets = LeafSets.new(), groups = List<List<SetId>>()
@@ -65,6 +68,7 @@ pub fn Census.total_distances(self) -> List<Int> {
 
 // Returns the groups that at least `needed` of the shapes have.
 pub fn Census.agreed(self, needed: Int) -> List<SetId> {
+  claim result.all_distinct(set => set)
   claim every set: SetId {
     result.has(set) == (@supports.get(set) is some(count) and count >= needed)
   }
@@ -142,6 +146,17 @@ fn count_supports(groups: [List<SetId>]) -> Map<SetId, Int> {
 
   supports
 }
+
+pub spec fn Census.has(self, set: SetId, leaf: Int) -> Bool {
+  opaque
+
+  leaf >= 0 and @sets.has(set, Leaf { number: leaf })
+}
+
+pub spec fn Census.leaf_count(self) -> Int { @shapes[0].order.size }
+
+// How many of the shapes have a set as a group.
+pub spec fn Census.support(self, set: SetId) -> Int { @supports.get(set) else 0 }
 
 // Whether `ids` are the sets of a shape's groups, in order.
 pub spec fn are_groups(sets: LeafSets, ids: [SetId], shape: Shape) -> Bool {

@@ -7,7 +7,7 @@
 
 import ./census { Census }
 import ./leaf_sets { SetId }
-import ./shape { Bounds, Shape, Span }
+import ./shape { Bounds, Shape, Span, are_aligned }
 
 // How many groups are agreed now, and how many more would be without each leaf.
 pub data Gains { agreed: Int, of_leaves: List<Int> }
@@ -19,6 +19,8 @@ data Outline { size: Size, bounds: Bounds }
 data Pair { smaller: SetId, larger: SetId }
 
 pub fn measure(shapes: [Shape], needed: Size) -> Gains {
+  proved require are_aligned(shapes)
+
   census = Census.of(shapes)
   var gains = List.filled(shapes[0].order.size, 0), outlines = Map<SetId, Outline>()
   for which, shape in shapes {

@@ -2,13 +2,15 @@
 
 import ./census { Census }
 import ./gains
-import ./shape { Shape }
+import ./shape { Shape, are_aligned }
 
 // Some leaves in ascending order, and how many groups are agreed with them and without them.
 pub data Best { leaves: List<Size>, agreed_before: Int, agreed_after: Int }
 
 // Tries the sets from the smallest up, and in ascending order, and keeps the first of the best.
 pub fn best(shapes: [Shape], needed: Size, max_leaves: Size) -> Best {
+  proved require are_aligned(shapes)
+
   leaf_count = shapes[0].order.size
   agreed_before = Census.of(shapes).agreed(needed).size
   var found = Best { leaves: [], agreed_before, agreed_after: agreed_before }

@@ -324,3 +324,8 @@ pub spec fn Shape.survives(self, group: Span, leaves: [Size]) -> Bool {
     any b in 0..a { @holds(group, leaves[a]) and @holds(group, leaves[b]) }
   }) and any leaf in leaves { not @holds(group, leaf) }
 }
+
+// Whether there's a shape, and all have the same leaves.
+pub spec fn are_aligned(shapes: [Shape]) -> Bool {
+  shapes.size > 0 and every shape in shapes { shape.order.size == shapes[0].order.size }
+}

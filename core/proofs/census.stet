@@ -53,3 +53,41 @@ pub proof fn support_is_true(census: Census, set: SetId, leaves: [Size]) {
     id_finds_group(census.sets, census.groups[which], census.shapes[which], set, leaves)
   }
 }
+
+pub proof fn sets_hold_their_groups(census: Census, which: Int, at: Int) {
+  require 0 <= which < census.shapes.size, 0 <= at < census.groups[which].size
+
+  spec shape = census.shapes[which]
+  claim every leaf in 0..shape.order.size {
+    census.has(census.groups[which][at], leaf) == shape.holds(shape.groups[at], leaf)
+  }
+
+  held_leaves_are_listed(shape, shape.groups[at])
+}
+
+pub proof fn ids_match_as_groups_do(census: Census, first: Int, i: Int, second: Int, j: Int) {
+  require 0 <= first < census.shapes.size, 0 <= i < census.groups[first].size
+  require 0 <= second < census.shapes.size, 0 <= j < census.groups[second].size
+
+  spec a = census.shapes[first]
+  spec b = census.shapes[second]
+  claim (census.groups[first][i] == census.groups[second][j])
+    == a.matches(a.groups[i], b, b.groups[j])
+
+  matching_is_same_leaves(a, a.groups[i], b, b.groups[j])
+  leaf_sets.ids_compare_leaves(
+    census.sets,
+    census.groups[first][i],
+    a.leaves_in(a.groups[i]),
+    census.groups[second][j],
+    b.leaves_in(b.groups[j]),
+  )
+}
+
+// Two majorities of the shapes always have a shape in common.
+pub proof fn majorities_meet(census: Census, a: SetId, b: SetId) {
+  require census.support(a) + census.support(b) > census.shapes.size
+  claim any sets in census.groups { sets.has(a) and sets.has(b) }
+
+  counts_overlap(census.groups, sets => sets.has(a), sets => sets.has(b))
+}

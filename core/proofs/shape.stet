@@ -105,3 +105,20 @@ pub proof fn group_is_proper(shape: Shape, group: Span) {
   prove shape.holds(group, max(first, second)) and shape.holds(group, min(first, second))
   prove not shape.holds(group, shape.order[if group.start == 0 { group.end } else { 0 }])
 }
+
+pub proof fn matching_groups_have_one_size(a: Shape, ours: Span, b: Shape, theirs: Span) {
+  require a.order.size == b.order.size, ours.end <= a.order.size, theirs.end <= b.order.size
+  require a.matches(ours, b, theirs)
+  claim ours.size() == theirs.size()
+
+  matching_is_same_leaves(a, ours, b, theirs)
+  pigeonhole(a.leaves_in(ours), leaf => leaf, b.leaves_in(theirs))
+  pigeonhole(b.leaves_in(theirs), leaf => leaf, a.leaves_in(ours))
+}
+
+pub proof fn same_leaves_have_one_support(shapes: [Shape], a: [Size], b: [Size]) {
+  require same_leaves(a, b)
+  claim support(shapes, a) == support(shapes, b)
+
+  prove every shape in shapes { shape.has_group(a) == shape.has_group(b) }
+}
