@@ -5,7 +5,7 @@
 
 pub module
 
-part tree, compare, consensus, wanderers, terms, proofs/tree, proofs/from_groups
+part tree, compare, consensus, wanderers, terms, proofs/tree, proofs/from_groups, proofs/consensus
 
 import scan
 import ./core/assembly

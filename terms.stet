@@ -145,3 +145,22 @@ spec fn Tree.is_made_of(self, groups: [List<Text>]) -> Bool {
 spec fn Tree.is_named(self, group: Span, names: [Text]) -> Bool {
   every leaf in @leaves { @holds(group, leaf) == names.has(leaf) }
 }
+
+// Whether `names` has two or more of these leaves, but not all of them.
+spec fn can_be_group(leaves: [Text], names: [Text]) -> Bool {
+  (any a in 0..leaves.size {
+    any b in 0..a { names.has(leaves[a]) and names.has(leaves[b]) }
+  }) and any leaf in leaves { not names.has(leaf) }
+}
+
+// Whether the tree has a group whose common leaves are just those in `names`.
+spec fn Tree.has_among(self, common: [Text], names: [Text]) -> Bool {
+  any group in @shape.groups {
+    every name in common { @holds(group, name) == names.has(name) }
+  }
+}
+
+// How many of the trees have such a group.
+spec fn support_among(trees: [Tree], common: [Text], names: [Text]) -> Int {
+  trees.count(tree => tree.has_among(common, names))
+}

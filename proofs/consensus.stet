@@ -1,0 +1,94 @@
+// Why counting groups of numbers in the aligned shapes counts groups of names in the trees.
+
+part of concord
+
+spec fn are_restricted(trees: [Tree], common: [Text], shapes: [Shape]) -> Bool {
+  shapes.size == trees.size
+    and every which, tree in trees { tree.restricts_to(common, shapes[which]) }
+}
+
+// Whether a group of a shape on the common leaves has just those in `names`.
+spec fn is_called(shape: Shape, group: Span, common: [Text], names: [Text]) -> Bool {
+  shape.order.size == common.size
+    and shape.groups.has(group)
+    and every leaf, name in common { shape.holds(group, leaf) == names.has(name) }
+}
+
+proof fn restriction_keeps_names(tree: Tree, common: [Text], shape: Shape, names: [Text]) {
+  require tree.restricts_to(common, shape), can_be_group(common, names)
+  claim tree.has_among(common, names)
+    == any group in shape.groups { is_called(shape, group, common, names) }
+
+  prove every source in tree.shape.groups {
+    if every name in common { tree.holds(source, name) == names.has(name) } {
+      tree.survives(source, common)
+    }
+  }
+}
+
+proof fn support_goes_by_name(
+  trees: [Tree],
+  common: [Text],
+  shapes: [Shape],
+  owner: Shape,
+  group: Span,
+  names: [Text],
+) {
+  require are_restricted(trees, common, shapes), is_called(owner, group, common, names)
+  claim support(shapes, owner.leaves_in(group)) == support_among(trees, common, names)
+
+  group_is_proper(owner, group)
+  prove can_be_group(common, names)
+  prove every which, shape in shapes {
+    shape.has_group(owner.leaves_in(group)) == trees[which].has_among(common, names)
+  } by {
+    restriction_keeps_names(trees[which], common, shape, names)
+    prove every theirs in shape.groups {
+      same_leaves(shape.leaves_in(theirs), owner.leaves_in(group))
+        == is_called(shape, theirs, common, names)
+    } by {
+      matching_is_same_leaves(shape, theirs, owner, group)
+    }
+  }
+}
+
+proof fn names_have_true_supports(trees: [Tree], shapes: [Shape], tree: Tree) {
+  require are_restricted(trees, tree.leaves, shapes)
+  claim every group in tree.shape.groups {
+    every names: List<Text> {
+      if tree.lists(group, names) {
+        support(shapes, tree.shape.leaves_in(group)) == support_among(trees, tree.leaves, names)
+      }
+    }
+  } by {
+    names_have_their_numbers(tree.leaves)
+    support_goes_by_name(trees, tree.leaves, shapes, tree.shape, group, names)
+  }
+}
+
+proof fn agreed_names_are_groups(trees: [Tree], shapes: [Shape], tree: Tree, needed: Int) {
+  require are_restricted(trees, tree.leaves, shapes),
+    needed > 0,
+    assembly.has_all_agreed(tree.shape, shapes, needed)
+  claim every names: List<Text> {
+    if can_be_group(tree.leaves, names) and support_among(trees, tree.leaves, names) >= needed {
+      any group in tree.shape.groups { tree.is_named(group, names) }
+    }
+  } by {
+    which = trees.find_where(source => source.has_among(tree.leaves, names)) else 0
+    shape = shapes[which]
+    restriction_keeps_names(trees[which], tree.leaves, shape, names)
+    found = shape.groups[
+      shape.groups.find_where(theirs => is_called(shape, theirs, tree.leaves, names)) else 0
+    ]
+    support_goes_by_name(trees, tree.leaves, shapes, shape, found, names)
+    prove tree.shape.has_group(shape.leaves_in(found))
+    prove every ours in tree.shape.groups {
+      if same_leaves(tree.shape.leaves_in(ours), shape.leaves_in(found)) {
+        tree.is_named(ours, names)
+      }
+    } by {
+      matching_is_same_leaves(tree.shape, ours, shape, found)
+    }
+  }
+}
