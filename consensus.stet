@@ -106,7 +106,9 @@ pub fn Consensus.groups(self) -> List<SupportedGroup> {
 
 // Writes the tree in Newick, with each group's support as its label.
 pub fn Consensus.newick(self) -> Text {
-  newick.write(@tree.leaves, @tree.shape, at => "{@supports[at]}")
+  claim result == newick.text_of(@tree.leaves, @tree.shape, @supports)
+
+  newick.write(@tree.leaves, @tree.shape, @supports)
 }
 
 // Whether a threshold can be asked of this many trees.

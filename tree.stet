@@ -241,7 +241,11 @@ fn Tree.shape_on(self, names: [Text]) -> Shape {
 }
 
 // Writes the tree in Newick. Equal trees give the same text.
-pub fn Tree.newick(self) -> Text { newick.write(@leaves, @shape, _ => "") }
+pub fn Tree.newick(self) -> Text {
+  claim result == newick.text_of(@leaves, @shape, [])
+
+  newick.write(@leaves, @shape)
+}
 
 Tree is Shown {
   fn text(self) -> Text { @newick() }

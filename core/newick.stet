@@ -1,5 +1,7 @@
 // Newick, the usual text for trees, as in `((ant,bee),cat);`.
 
+part proofs/newick
+
 import scan
 import ./links { Links, root }
 import ./shape { Shape }
@@ -74,29 +76,101 @@ fn is_bare(char: Char) -> Bool {
   not char.is_space() and char is not '(' | ')' | '[' | ']' | '\'' | ',' | ':' | ';' | '\u{feff}'
 }
 
-// Writes a tree. `label` is given the position of each group, and returns what follows its `)`.
-pub fn write(names: [Text], shape: Shape, label: fn(Size) -> Text) -> Text {
+// Writes a tree. If there are supports, each follows its group's `)`.
+pub fn write(names: [Text], shape: Shape, supports: [Int] = []) -> Text {
+  proved require names.size == shape.order.size
+  claim result == text_of(names, shape, supports)
+
   if names is [only] { return "{quoted(only)};" }
 
   var out = "(", open_groups = List<Size>(), next_group: Size = 0
   for position, leaf in shape.order {
+    invariant out == "(" + text_up_to(names, shape, supports, position)
+    invariant is_next(shape, next_group, position)
+      and are_open(shape, open_groups, next_group, position)
+
     if position > 0 { out.push(',') }
+    spec before_leaf = out
+    spec first_group = next_group
     while next_group < shape.groups.size and shape.groups[next_group].start == position {
+      invariant first_group <= next_group <= shape.groups.size
+        and are_open(shape, open_groups, next_group, position)
+      invariant every at in first_group..next_group { shape.groups[at].start == position }
+      invariant out == before_leaf + repeated_byte('(', next_group - first_group)
+
       out.push('(')
       open_groups.push(next_group)
       next_group += 1
     }
 
+    proof starts_are_together(shape, position, first_group, next_group)
     out.add(quoted(names[leaf]))
+
+    spec after_leaf = out
+    spec var closed: Int = next_group
+    proof no_group_ends(shape, supports, position + 1, next_group, shape.groups.size)
     while open_groups.last() is some(group) and shape.groups[group].end == position + 1 {
-      out.add("){label(group)}")
+      invariant 0 <= closed <= next_group and are_open(shape, open_groups, closed, position)
+      invariant every at in closed..next_group { shape.groups[at].end <= position + 1 }
+      invariant out == after_leaf + closings(shape, supports, position + 1, closed)
+
+      proof no_group_ends(shape, supports, position + 1, group + 1, closed)
+      spec closed = group
+      out.push(')')
+      if supports.get(group) is some(support) { out.add_int(support) }
       _ = open_groups.pop()
     }
+
+    proof the_rest_stay_open(shape, open_groups, closed, position)
+    proof no_group_ends(shape, supports, position + 1, 0, closed)
   }
 
   out + ");"
 }
 
 fn quoted(name: Str) -> Text {
+  claim result == spelling(name)
+
   if name.chars.all(is_bare) { name } else { "'{name.replace("'", "''")}'" }
+}
+
+// What a tree looks like in Newick.
+pub spec fn text_of(names: [Text], shape: Shape, supports: [Int]) -> [u8] {
+  require names.size == shape.order.size
+
+  if names.size == 1 {
+    spelling(names[0]) + ";"
+  } else {
+    "(" + text_up_to(names, shape, supports, names.size) + ");"
+  }
+}
+
+// The leaves before `end`. Each has a `(` before it for each group that starts with it, and is
+// followed by the end of each group that ends with it.
+spec fn text_up_to(names: [Text], shape: Shape, supports: [Int], end: Int) -> [u8] {
+  require names.size == shape.order.size, 0 <= end <= names.size
+  decreases end
+
+  if end == 0 { return [] }
+  earlier = text_up_to(names, shape, supports, end - 1)
+  (if end > 1 { earlier + "," } else { earlier })
+    + repeated_byte('(', shape.groups.count(group => group.start == end - 1))
+    + spelling(names[shape.order[end - 1]])
+    + closings(shape, supports, end, 0)
+}
+
+// A `)` and any support, for each group from `first` on that stops at `end`. The innermost is
+// first.
+spec fn closings(shape: Shape, supports: [Int], end: Int, first: Int) -> [u8] {
+  require first >= 0
+  decreases max(shape.groups.size - first, 0)
+
+  if first >= shape.groups.size { return [] }
+  inner = closings(shape, supports, end, first + 1)
+  if shape.groups[first].end != end { return inner }
+  if first < supports.size { inner + ")" + signed_decimal(supports[first]) } else { inner + ")" }
+}
+
+spec fn spelling(name: Str) -> [u8] {
+  if name.chars.all(is_bare) { name } else { "'" + name.replace("'", "''") + "'" }
 }
