@@ -32,6 +32,9 @@ pub fn compare(first: Tree, second: Tree) -> Comparison fails Problem {
         == a.groups.size - a.count_groups_in(b) + b.groups.size - b.count_groups_in(a)
   }
 
+  claim succeeds == has_common_leaf([first, second])
+  claim if succeeds { are_left_out([first, second], result.left_out) }
+
   aligned = align([first, second])
   census = Census.of(aligned.shapes)
   shared = census.shared(0, 1)
@@ -58,6 +61,14 @@ pub data Place { index: Size, distance: Int }
 // Ranks trees by their distance to one tree. All are measured on the same leaves, or a tree could
 // come first just by having fewer.
 pub fn rank(reference: Tree, trees: [Tree]) -> Ranking fails Problem {
+  claim succeeds == has_common_leaf(trees + [reference])
+  claim if succeeds { are_left_out(trees + [reference], result.left_out) }
+  claim if succeeds and align(trees + [reference]) returns common {
+    is_ranking(result.places, trees.size) and every place in result.places {
+      place.distance == common.shapes[place.index].distance_to(common.shapes[trees.size])
+    }
+  }
+
   aligned = align(trees + [reference])
   census = Census.of(aligned.shapes)
   distances = List.filled_by(trees.size, index => census.distance(index, trees.size))
@@ -66,13 +77,38 @@ pub fn rank(reference: Tree, trees: [Tree]) -> Ranking fails Problem {
 
 // Ranks trees by the sum of their distances to each other, so that the most typical comes first.
 pub fn rank_by_agreement(trees: [Tree]) -> Ranking fails Problem {
+  claim succeeds == has_common_leaf(trees)
+  claim if succeeds { are_left_out(trees, result.left_out) }
+  claim if succeeds and align(trees) returns common {
+    is_ranking(result.places, trees.size) and every place in result.places {
+      place.distance == common.shapes.sum(other => common.shapes[place.index].distance_to(other))
+    }
+  }
+
   aligned = align(trees)
   distances = Census.of(aligned.shapes).total_distances()
   Ranking { places: closest_first(distances), left_out: aligned.left_out }
 }
 
 fn closest_first(distances: [Int]) -> List<Place> {
+  claim is_ranking(result, distances.size)
+  claim every place in result { place.distance == distances[place.index] }
+
   var places = List.filled_by(distances.size, index => Place { index, distance: distances[index] })
   places.sort_by_int(place => place.distance)
   places
+}
+
+// Whether each of `count` trees has one place, from the least distance, with ties in their order.
+spec fn is_ranking(places: [Place], count: Int) -> Bool {
+  places.size == count
+    and (every place in places { place.index < count })
+    and (every index in 0..count {
+      any place in places { place.index == index }
+    })
+    and every at, place in places {
+      every before in 0..at {
+        (places[before].distance, places[before].index) < (place.distance, place.index)
+      }
+    }
 }

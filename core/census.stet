@@ -49,7 +49,8 @@ pub fn Census.shared(self, first: Size, second: Size) -> Int {
 
 // Returns how many groups just one of two shapes has.
 pub fn Census.distance(self, first: Size, second: Size) -> Int {
-  claim result >= 0
+  require first < @shapes.size, second < @shapes.size
+  claim result >= 0 and result == @shapes[first].distance_to(@shapes[second])
   claim (result == 0)
     == (@shapes[first].has_groups_of(@shapes[second])
       and @shapes[second].has_groups_of(@shapes[first]))
@@ -59,11 +60,25 @@ pub fn Census.distance(self, first: Size, second: Size) -> Int {
 
 // Returns the sum of each shape's distances to all the others, without visiting every pair.
 pub fn Census.total_distances(self) -> List<Int> {
+  claim result.size == @shapes.size
+  claim every which, shape in @shapes {
+    result[which] == @shapes.sum(other => shape.distance_to(other))
+  }
+
   all_groups = @groups.sum(sets => Int(sets.size))
-  @groups.map(sets => {
+  var totals = List<Int>()
+  for which, sets in @groups {
+    invariant totals.size == which
+    invariant every done, total in totals {
+      total == @shapes.sum(other => @shapes[done].distance_to(other))
+    }
+
     matches = sets.sum(set => @supports[set])
-    (sets.size * @groups.size - matches) + (all_groups - matches)
-  })
+    proof supports_give_the_total(self, which)
+    totals.push((sets.size * @groups.size - matches) + (all_groups - matches))
+  }
+
+  totals
 }
 
 // Returns the groups that at least `needed` of the shapes have.

@@ -274,6 +274,11 @@ pub spec fn Shape.count_groups_in(self, other: Shape) -> Int {
   @groups.count(group => other.has_group(@leaves_in(group)))
 }
 
+// How many groups just one of the two shapes has.
+pub spec fn Shape.distance_to(self, other: Shape) -> Int {
+  @groups.size - @count_groups_in(other) + other.groups.size - other.count_groups_in(self)
+}
+
 // Whether every group of `other` is a group of this shape too.
 pub spec fn Shape.has_groups_of(self, other: Shape) -> Bool {
   every group in other.groups { @has_group(other.leaves_in(group)) }

@@ -91,3 +91,59 @@ pub proof fn majorities_meet(census: Census, a: SetId, b: SetId) {
 
   counts_overlap(census.groups, sets => sets.has(a), sets => sets.has(b))
 }
+
+pub proof fn ids_are_distinct(census: Census, which: Int) {
+  require 0 <= which < census.shapes.size
+  claim census.groups[which].all_distinct(set => set)
+
+  (shape, sets) = (census.shapes[which], census.groups[which])
+  prove every i in 0..sets.size {
+    every j in 0..i { sets[i] != sets[j] }
+  } by {
+    ids_match_as_groups_do(census, which, i, which, j)
+    theirs = shape.groups[j]
+    prove shape.holds(theirs, shape.order[theirs.start])
+      and shape.holds(theirs, shape.order[theirs.end - 1])
+  }
+}
+
+proof fn sharing_is_mutual(a: [SetId], b: [SetId]) {
+  require a.all_distinct(set => set), b.all_distinct(set => set)
+  claim a.count(set => b.has(set)) == b.count(set => a.has(set))
+
+  pigeonhole(a.filter(set => b.has(set)), set => set, b.filter(set => a.has(set)))
+  pigeonhole(b.filter(set => a.has(set)), set => set, a.filter(set => b.has(set)))
+}
+
+// Adding up the supports of one shape's groups counts what it shares with each of the shapes.
+proof fn supports_give_the_total(census: Census, which: Int) {
+  require 0 <= which < census.shapes.size
+
+  spec sets = census.groups[which]
+  claim census.shapes.sum(other => census.shapes[which].distance_to(other))
+    == sets.size * census.groups.size
+      + census.groups.sum(theirs => theirs.size)
+      - 2 * sets.sum(set => census.support(set))
+
+  sum_by_rows_or_columns(
+    sets,
+    census.groups,
+    (set, theirs) => Int(theirs.has(set)),
+    set => census.support(set),
+    theirs => sets.count(set => theirs.has(set)),
+  )
+
+  prove every other, theirs in census.groups {
+    census.shapes[which].distance_to(census.shapes[other])
+      == sets.size + theirs.size - 2 * sets.count(set => theirs.has(set))
+  } by {
+    shared_ids_are_shared_groups(census, which, other)
+    shared_ids_are_shared_groups(census, other, which)
+    ids_are_distinct(census, which)
+    ids_are_distinct(census, other)
+    sharing_is_mutual(sets, theirs)
+  }
+
+  prove census.shapes.sum(other => census.shapes[which].distance_to(other))
+    == census.groups.sum(theirs => sets.size + theirs.size - 2 * sets.count(set => theirs.has(set)))
+}
