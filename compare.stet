@@ -32,6 +32,11 @@ pub fn compare(first: Tree, second: Tree) -> Comparison fails Problem {
         == a.groups.size - a.count_groups_in(b) + b.groups.size - b.count_groups_in(a)
   }
 
+  claim if succeeds and align([first, second]) returns common {
+    result.only_in_first.divides(common.shapes[0], common.shapes[1])
+      and result.only_in_second.divides(common.shapes[1], common.shapes[0])
+  }
+
   claim succeeds == has_common_leaf([first, second])
   claim if succeeds { are_left_out([first, second], result.left_out) }
 
@@ -48,6 +53,10 @@ pub fn compare(first: Tree, second: Tree) -> Comparison fails Problem {
 }
 
 fn unshared(shape: Shape, rival: Shape, shared: Int) -> Unshared {
+  proved require shape.order.size == rival.order.size and shared == shape.count_groups_in(rival)
+  claim result.divides(shape, rival)
+
+  proof conflicts.shared_groups_never_conflict(shape, rival)
   conflicting = conflicts.count(shape, rival)
   Unshared { conflicting, compatible: shape.groups.size - shared - conflicting }
 }
@@ -97,6 +106,16 @@ fn closest_first(distances: [Int]) -> List<Place> {
   var places = List.filled_by(distances.size, index => Place { index, distance: distances[index] })
   places.sort_by_int(place => place.distance)
   places
+}
+
+// Whether these are the counts of a shape's groups that conflict with a rival, and of the others
+// that the rival lacks.
+spec fn Unshared.divides(self, shape: Shape, rival: Shape) -> Bool {
+  @conflicting == shape.groups.count(group => shape.conflicts_with(group, rival))
+    and @compatible == shape.groups.count(
+      group => not rival.has_group(shape.leaves_in(group))
+        and not shape.conflicts_with(group, rival)
+    )
 }
 
 // Whether each of `count` trees has one place, from the least distance, with ties in their order.

@@ -40,9 +40,11 @@ pub fn Census.of(shapes: [Shape]) -> Census {
 pub fn Census.shared(self, first: Size, second: Size) -> Int {
   require first < @shapes.size, second < @shapes.size
   claim result == @shapes[first].count_groups_in(@shapes[second])
+  claim result == @shapes[second].count_groups_in(@shapes[first])
   claim (result == @shapes[first].groups.size) == @shapes[second].has_groups_of(@shapes[first])
 
   proof shared_ids_are_shared_groups(self, first, second)
+  proof sharing_is_mutual(self, first, second)
   in_second = Set.of(@groups[second])
   @groups[first].count(set => in_second.has(set))
 }

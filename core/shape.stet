@@ -3,7 +3,7 @@
 // The leaves are lined up so that each group is a run of neighbors. That takes the same memory for
 // a chain as for a balanced tree, and nothing that reads it has to recurse.
 
-part proofs/layout, proofs/placing, proofs/shape, proofs/linking
+part proofs/layout, proofs/placing, proofs/shape, proofs/linking, proofs/bounds
 
 import ./links {
   Links, children_weight, is_under, parent_is_above, root, root_is_above, weight_changes,
@@ -159,21 +159,45 @@ fn Bounds.widen(edit self, other: Bounds) {
 // Given a number for each position, returns the bounds of each group's numbers.
 pub fn Shape.bounds(self, numbers: [Size]) -> List<Bounds> {
   require numbers.size == @order.size
+  claim result.size == @groups.size
+  claim every at, group in @groups {
+    result[at].are_drawn_from(numbers, group) and result[at].take_in(numbers, group)
+  }
 
   links = @links()
   of_leaves = numbers.map(number => Bounds { low: number, high: number })
   var of_groups = @groups.map(group => of_leaves[group.start])
   for position, leaf in @order {
+    invariant @are_tight(of_groups, numbers)
+      and @take_in_leaves(of_groups, links, numbers, position)
+
     parent = links.leaf_parents[leaf]
     if parent != root { of_groups[parent - 1].widen(of_leaves[position]) }
   }
 
   for node in reverse 1..links.node_parents.size {
+    invariant @are_tight(of_groups, numbers)
+      and @take_in_leaves(of_groups, links, numbers, @order.size)
+    invariant take_in_nodes(of_groups, links, node)
+
     parent = links.node_parents[node]
     if parent != root { of_groups[parent - 1].widen(of_groups[node - 1]) }
   }
 
+  proof bounds_reach_each_leaf(self, of_groups, links, numbers)
   of_groups
+}
+
+// Whether both bounds are among the numbers at a group's positions.
+pub spec fn Bounds.are_drawn_from(self, numbers: [Size], group: Span) -> Bool {
+  (any at, number in numbers { group.covers(at) and number == @low })
+    and any at, number in numbers { group.covers(at) and number == @high }
+}
+
+pub spec fn Bounds.take_in(self, numbers: [Size], group: Span) -> Bool {
+  every at, number in numbers {
+    if group.covers(at) { @low <= number <= @high }
+  }
 }
 
 // The claims about groups are written in these terms.
@@ -204,6 +228,17 @@ pub spec fn Shape.holds(self, group: Span, leaf: Int) -> Bool { is_in(@order, gr
 // Whether a group of this shape has the same leaves as a group of another.
 pub spec fn Shape.matches(self, group: Span, other: Shape, theirs: Span) -> Bool {
   every leaf in 0..@order.size { @holds(group, leaf) == other.holds(theirs, leaf) }
+}
+
+// Whether a group overlaps one of a rival's, and neither holds the other.
+pub spec fn Shape.crosses(self, group: Span, rival: Shape, theirs: Span) -> Bool {
+  (any leaf in 0..@order.size { @holds(group, leaf) and rival.holds(theirs, leaf) })
+    and (any leaf in 0..@order.size { @holds(group, leaf) and not rival.holds(theirs, leaf) })
+    and any leaf in 0..@order.size { not @holds(group, leaf) and rival.holds(theirs, leaf) }
+}
+
+pub spec fn Shape.conflicts_with(self, group: Span, rival: Shape) -> Bool {
+  any theirs in rival.groups { @crosses(group, rival, theirs) }
 }
 
 // The leaves are the numbers below `order.size`, and each has one position.

@@ -107,10 +107,16 @@ pub proof fn ids_are_distinct(census: Census, which: Int) {
   }
 }
 
-proof fn sharing_is_mutual(a: [SetId], b: [SetId]) {
-  require a.all_distinct(set => set), b.all_distinct(set => set)
-  claim a.count(set => b.has(set)) == b.count(set => a.has(set))
+proof fn sharing_is_mutual(census: Census, first: Size, second: Size) {
+  require first < census.shapes.size, second < census.shapes.size
+  claim census.shapes[first].count_groups_in(census.shapes[second])
+    == census.shapes[second].count_groups_in(census.shapes[first])
 
+  shared_ids_are_shared_groups(census, first, second)
+  shared_ids_are_shared_groups(census, second, first)
+  ids_are_distinct(census, first)
+  ids_are_distinct(census, second)
+  (a, b) = (census.groups[first], census.groups[second])
   pigeonhole(a.filter(set => b.has(set)), set => set, b.filter(set => a.has(set)))
   pigeonhole(b.filter(set => a.has(set)), set => set, a.filter(set => b.has(set)))
 }
@@ -138,10 +144,7 @@ proof fn supports_give_the_total(census: Census, which: Int) {
       == sets.size + theirs.size - 2 * sets.count(set => theirs.has(set))
   } by {
     shared_ids_are_shared_groups(census, which, other)
-    shared_ids_are_shared_groups(census, other, which)
-    ids_are_distinct(census, which)
-    ids_are_distinct(census, other)
-    sharing_is_mutual(sets, theirs)
+    sharing_is_mutual(census, which, other)
   }
 
   prove census.shapes.sum(other => census.shapes[which].distance_to(other))
