@@ -8,6 +8,7 @@ pub module
 part tree, compare, consensus, wanderers, terms, proofs/tree, proofs/from_groups, proofs/consensus
 
 import scan
+import ./core/agreement { Mask, agreed_masks, agreed_on, masks_of }
 import ./core/assembly
 import ./core/census { Census }
 import ./core/conflicts

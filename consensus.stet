@@ -52,6 +52,12 @@ pub fn consensus(trees: [Tree], threshold: Threshold = :majority) -> Consensus f
     }
   }
 
+  // Its number of groups is the one that the claims about wandering leaves speak of.
+  claim if succeeds {
+    result.tree.group_count()
+      == agreed_among(trees, threshold.trees_needed(trees.size), result.tree.leaves)
+  }
+
   // No group with enough support is missing.
   claim every names: List<Text> {
     if succeeds
@@ -86,6 +92,15 @@ pub fn consensus(trees: [Tree], threshold: Threshold = :majority) -> Consensus f
   tree = Tree { leaves, shape: assembled.shape }
   proof names_have_true_supports(trees, shapes, tree)
   proof agreed_names_are_groups(trees, shapes, tree, needed)
+  proof agreement.shape_counts_the_agreed(shapes, needed, tree.shape)
+  proof agreed_goes_by_name(
+    trees,
+    tree.leaves,
+    shapes,
+    needed,
+    tree.leaves,
+    range_list(0, tree.leaves.size),
+  )
   Consensus { tree, left_out, supports: assembled.supports }
 }
 

@@ -164,3 +164,24 @@ spec fn Tree.has_among(self, common: [Text], names: [Text]) -> Bool {
 spec fn support_among(trees: [Tree], common: [Text], names: [Text]) -> Int {
   trees.count(tree => tree.has_among(common, names))
 }
+
+// What's left of each of the tree's groups on just these leaves.
+spec fn Tree.masks_on(self, names: [Text]) -> List<Mask> {
+  masks_of(@shape, numbers_in(@leaves, names))
+}
+
+spec fn numbers_in(leaves: [Text], names: [Text]) -> List<Int> {
+  opaque
+
+  claim result.size == names.size
+    and every at, name in names { result[at] == number_of(leaves, name) }
+
+  names.map(name => number_of(leaves, name))
+}
+
+// How many groups at least `needed` of the trees have, on just these leaves.
+spec fn agreed_among(trees: [Tree], needed: Int, names: [Text]) -> Int {
+  opaque
+
+  agreed_masks(trees.map(tree => tree.masks_on(names)), needed).size
+}

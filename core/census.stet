@@ -4,7 +4,8 @@ part proofs/census
 
 import ./leaf_sets { Leaf, LeafSets, SetId, empty }
 import ./shape {
-  Shape, are_aligned, held_leaves_are_listed, matching_is_same_leaves, same_leaves, support,
+  Shape, are_aligned, groups_differ, held_leaves_are_listed, matching_is_same_leaves, same_leaves,
+  support,
 }
 
 pub type Census {

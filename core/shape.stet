@@ -336,7 +336,7 @@ pub spec fn Shape.has_links(self, links: Links) -> Bool {
 
 // Whether this is `whole` on just these leaves: its groups are what's left of those of `whole`,
 // wherever that's two leaves or more, but not all.
-pub spec fn Shape.is_selection(self, whole: Shape, leaves: [Size]) -> Bool {
+pub spec fn Shape.is_selection(self, whole: Shape, leaves: [Int]) -> Bool {
   @order.size == leaves.size
     and (every group in @groups {
       any source in whole.groups { @is_left_of(group, whole, source, leaves) }
@@ -348,18 +348,12 @@ pub spec fn Shape.is_selection(self, whole: Shape, leaves: [Size]) -> Bool {
     }
 }
 
-pub spec fn Shape.is_left_of(
-  self,
-  group: Span,
-  whole: Shape,
-  source: Span,
-  leaves: [Size],
-) -> Bool {
+pub spec fn Shape.is_left_of(self, group: Span, whole: Shape, source: Span, leaves: [Int]) -> Bool {
   every number, leaf in leaves { @holds(group, number) == whole.holds(source, leaf) }
 }
 
 // Whether a group has two or more of these leaves, but not all of them.
-pub spec fn Shape.survives(self, group: Span, leaves: [Size]) -> Bool {
+pub spec fn Shape.survives(self, group: Span, leaves: [Int]) -> Bool {
   (any a in 0..leaves.size {
     any b in 0..a { @holds(group, leaves[a]) and @holds(group, leaves[b]) }
   }) and any leaf in leaves { not @holds(group, leaf) }

@@ -92,3 +92,40 @@ proof fn agreed_names_are_groups(trees: [Tree], shapes: [Shape], tree: Tree, nee
     }
   }
 }
+
+proof fn agreed_goes_by_name(
+  trees: [Tree],
+  common: [Text],
+  shapes: [Shape],
+  needed: Int,
+  names: [Text],
+  numbers: [Int],
+) {
+  require are_restricted(trees, common, shapes),
+    numbers.size == names.size,
+    numbers.all_distinct(number => number)
+  require every at, number in numbers { 0 <= number < common.size and names[at] == common[number] }
+  claim agreed_among(trees, needed, names) == agreed_on(shapes, needed, numbers)
+
+  by_name = trees.map(tree => tree.masks_on(names))
+  by_number = agreement.all_masks(shapes, numbers)
+  prove every which, tree in trees {
+    agreement.have_same_groups(by_number[which], by_name[which])
+  } by {
+    restricting_is_selecting(tree, common, shapes[which])
+    agreement.selecting_keeps_masks(
+      tree.shape,
+      numbers_in(tree.leaves, common),
+      shapes[which],
+      numbers,
+      numbers_in(tree.leaves, names),
+    )
+  }
+
+  agreement.same_groups_agree_alike(by_number, by_name, needed)
+}
+
+proof fn restricting_is_selecting(tree: Tree, names: [Text], shape: Shape) {
+  require tree.restricts_to(names, shape)
+  claim shape.is_selection(tree.shape, numbers_in(tree.leaves, names))
+}

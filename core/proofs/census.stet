@@ -96,14 +96,12 @@ pub proof fn ids_are_distinct(census: Census, which: Int) {
   require 0 <= which < census.shapes.size
   claim census.groups[which].all_distinct(set => set)
 
-  (shape, sets) = (census.shapes[which], census.groups[which])
+  sets = census.groups[which]
   prove every i in 0..sets.size {
     every j in 0..i { sets[i] != sets[j] }
   } by {
     ids_match_as_groups_do(census, which, i, which, j)
-    theirs = shape.groups[j]
-    prove shape.holds(theirs, shape.order[theirs.start])
-      and shape.holds(theirs, shape.order[theirs.end - 1])
+    groups_differ(census.shapes[which], j, i)
   }
 }
 

@@ -122,3 +122,12 @@ pub proof fn same_leaves_have_one_support(shapes: [Shape], a: [Size], b: [Size])
 
   prove every shape in shapes { shape.has_group(a) == shape.has_group(b) }
 }
+
+pub proof fn groups_differ(shape: Shape, earlier: Int, later: Int) {
+  require 0 <= earlier < later < shape.groups.size
+  claim not shape.matches(shape.groups[later], shape, shape.groups[earlier])
+
+  group = shape.groups[earlier]
+  prove shape.holds(group, shape.order[group.start])
+    and shape.holds(group, shape.order[group.end - 1])
+}

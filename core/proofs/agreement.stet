@@ -1,0 +1,170 @@
+// Ways to get at the number of agreed groups.
+
+part of agreement
+
+pub proof fn masks_are_equal(a: Mask, b: Mask) {
+  require a.bits.size == b.bits.size
+  claim (a == b) == every at in 0..a.bits.size { a.has(at) == b.has(at) }
+
+  if every at in 0..a.bits.size { a.has(at) == b.has(at) } { prove a.bits == b.bits }
+}
+
+// Any list that has each agreed group once will do to count them.
+pub proof fn list_counts_the_agreed(trees: [List<Mask>], needed: Int, masks: [Mask]) {
+  require masks.all_distinct(mask => mask), every mask in masks { is_agreed(trees, needed, mask) }
+  require every mask: Mask {
+    if is_agreed(trees, needed, mask) { masks.has(mask) }
+  }
+
+  claim agreed_masks(trees, needed).size == masks.size
+
+  pigeonhole(masks, mask => mask, agreed_masks(trees, needed))
+  pigeonhole(agreed_masks(trees, needed), mask => mask, masks)
+}
+
+pub spec fn have_same_groups(a: [Mask], b: [Mask]) -> Bool {
+  (every mask in a {
+    if mask.is_group() { b.has(mask) }
+  })
+    and every mask in b {
+      if mask.is_group() { a.has(mask) }
+    }
+}
+
+pub proof fn same_groups_agree_alike(a: [List<Mask>], b: [List<Mask>], needed: Int) {
+  require a.size == b.size, every which in 0..a.size { have_same_groups(a[which], b[which]) }
+  claim agreed_masks(a, needed).size == agreed_masks(b, needed).size
+
+  prove every mask: Mask { is_agreed(a, needed, mask) == is_agreed(b, needed, mask) } by {
+    if mask.is_group() {
+      prove every which in 0..a.size { a[which].has(mask) == b[which].has(mask) }
+    }
+  }
+
+  list_counts_the_agreed(a, needed, agreed_masks(b, needed))
+}
+
+// Whether `picked` has the items of `kept` at these different positions.
+pub spec fn are_picked(picked: [Int], kept: [Int], positions: [Int]) -> Bool {
+  positions.size == picked.size
+    and positions.all_distinct(position => position)
+    and every at, position in positions {
+      0 <= position < kept.size and picked[at] == kept[position]
+    }
+}
+
+// Taking some leaves of a selection is the same as taking them straight from the whole.
+pub proof fn selecting_keeps_masks(
+  whole: Shape,
+  kept: [Int],
+  selected: Shape,
+  positions: [Int],
+  picked: [Int],
+) {
+  require selected.is_selection(whole, kept), are_picked(picked, kept, positions)
+  claim have_same_groups(masks_of(selected, positions), masks_of(whole, picked))
+
+  prove every source in whole.groups {
+    every group in selected.groups {
+      if selected.is_left_of(group, whole, source, kept) {
+        mask_of(selected, group, positions) == mask_of(whole, source, picked)
+      }
+    }
+  } by {
+    masks_are_equal(mask_of(selected, group, positions), mask_of(whole, source, picked))
+  }
+
+  prove every source in whole.groups {
+    if mask_of(whole, source, picked).is_group() { whole.survives(source, kept) }
+  }
+}
+
+// A group's mask on all the leaves of its shape.
+pub spec fn full_mask(shape: Shape, group: Span) -> Mask {
+  mask_of(shape, group, range_list(0, shape.order.size))
+}
+
+proof fn full_masks_match(a: Shape, ours: Span, b: Shape, theirs: Span) {
+  require a.order.size == b.order.size, a.groups.has(ours), b.groups.has(theirs)
+  claim (full_mask(a, ours) == full_mask(b, theirs)) == a.matches(ours, b, theirs)
+  claim (full_mask(a, ours) == full_mask(b, theirs))
+    == same_leaves(a.leaves_in(ours), b.leaves_in(theirs))
+
+  matching_is_same_leaves(a, ours, b, theirs)
+  masks_are_equal(full_mask(a, ours), full_mask(b, theirs))
+  prove every leaf in 0..a.order.size {
+    full_mask(a, ours).has(leaf) == a.holds(ours, leaf)
+      and full_mask(b, theirs).has(leaf) == b.holds(theirs, leaf)
+  }
+}
+
+proof fn full_mask_has_the_support(shapes: [Shape], needed: Int, owner: Shape, group: Span) {
+  require are_aligned(shapes),
+    owner.order.size == shapes[0].order.size,
+    owner.groups.has(group),
+    needed > 0
+
+  spec trees = all_masks(shapes, range_list(0, owner.order.size))
+  claim is_agreed(trees, needed, full_mask(owner, group))
+    == (support(shapes, owner.leaves_in(group)) >= needed)
+
+  group_is_proper(owner, group)
+  prove every leaf in 0..owner.order.size {
+    full_mask(owner, group).has(leaf) == owner.holds(group, leaf)
+  }
+
+  prove full_mask(owner, group).is_group()
+  prove every which, shape in shapes {
+    trees[which].has(full_mask(owner, group)) == shape.has_group(owner.leaves_in(group))
+  } by {
+    prove every at, theirs in shape.groups {
+      (trees[which][at] == full_mask(owner, group))
+        == same_leaves(shape.leaves_in(theirs), owner.leaves_in(group))
+    } by {
+      full_masks_match(shape, theirs, owner, group)
+    }
+  }
+}
+
+// A shape that has just the agreed groups has as many groups as are agreed.
+pub proof fn shape_counts_the_agreed(shapes: [Shape], needed: Int, tree: Shape) {
+  require are_aligned(shapes), tree.order.size == shapes[0].order.size, needed > 0
+  require every group in tree.groups { support(shapes, tree.leaves_in(group)) >= needed }
+  require every shape in shapes {
+    every group in shape.groups {
+      if support(shapes, shape.leaves_in(group)) >= needed {
+        tree.has_group(shape.leaves_in(group))
+      }
+    }
+  }
+
+  spec leaves = range_list(0, tree.order.size)
+  claim agreed_on(shapes, needed, leaves) == tree.groups.size
+
+  (trees, masks) = (all_masks(shapes, leaves), masks_of(tree, leaves))
+  prove every i in 0..masks.size {
+    every j in 0..i { masks[i] != masks[j] }
+  } by {
+    groups_differ(tree, j, i)
+    full_masks_match(tree, tree.groups[i], tree, tree.groups[j])
+  }
+
+  prove every at, mask in masks { is_agreed(trees, needed, mask) } by {
+    full_mask_has_the_support(shapes, needed, tree, tree.groups[at])
+  }
+
+  prove every which, shape in shapes {
+    every at, mask in trees[which] {
+      if is_agreed(trees, needed, mask) { masks.has(mask) }
+    }
+  } by {
+    full_mask_has_the_support(shapes, needed, shape, shape.groups[at])
+    prove every i, ours in tree.groups {
+      if same_leaves(tree.leaves_in(ours), shape.leaves_in(shape.groups[at])) { masks[i] == mask }
+    } by {
+      full_masks_match(tree, ours, shape, shape.groups[at])
+    }
+  }
+
+  list_counts_the_agreed(trees, needed, masks)
+}
