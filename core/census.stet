@@ -1,11 +1,14 @@
 // Reduces shapes over the same leaves to their sets of leaves, and counts how many have each set.
 
-part proofs/census
+part proofs/census, proofs/sets
 
+import ./agreement {
+  Mask, agreed_on, all_masks, is_agreed, list_counts_the_agreed, mask_of, masks_are_equal,
+}
 import ./leaf_sets { Leaf, LeafSets, SetId, empty }
 import ./shape {
-  Shape, are_aligned, groups_differ, held_leaves_are_listed, matching_is_same_leaves, same_leaves,
-  support,
+  Shape, are_aligned, groups_differ, size_counts_the_leaves, held_leaves_are_listed,
+  matching_is_same_leaves, same_leaves, support,
 }
 
 pub type Census {
@@ -21,6 +24,7 @@ pub type Census {
   claim every set: SetId {
     (@supports.get(set) else 0) == @groups.count(sets => sets.has(set))
   }
+  claim every _, count in @supports { count > 0 }
 
 pub fn Census.of(shapes: [Shape]) -> Census {
   proved require are_aligned(shapes)
@@ -94,6 +98,28 @@ pub fn Census.agreed(self, needed: Int) -> List<SetId> {
   @supports.keys().filter(set => @supports[set] >= needed)
 }
 
+// Returns how many groups at least `needed` of the shapes have.
+pub fn Census.count_agreed(self, needed: Size) -> Size {
+  proved require needed > 0
+  claim result == agreed_on(@shapes, needed, range_list(0, @leaf_count()))
+
+  sets = @agreed(needed)
+  proof ids_count_the_agreed(self, needed, sets)
+  sets.size
+}
+
+// If one group is another with one more leaf, returns that leaf.
+pub fn Census.extra_leaf(self, smaller: SetId, larger: SetId) -> Size? {
+  proved require @is_group(smaller) and @is_group(larger)
+  claim if result is some(leaf) { @adds(smaller, larger, leaf) }
+  claim every leaf in 0..@leaf_count() {
+    if @adds(smaller, larger, leaf) { result is some(found) and found == leaf }
+  }
+
+  proof only_own_leaves_are_added(self, smaller, larger)
+  @sets.extra_leaf(smaller, larger)
+}
+
 // Returns the set of each group of another shape, which isn't counted.
 pub fn Census.sets_of(edit self, shape: Shape) -> List<SetId> {
   claim are_groups(@sets, result, shape)
@@ -140,6 +166,7 @@ fn reduce(edit sets: LeafSets, shape: Shape) -> List<SetId> {
 }
 
 fn count_supports(groups: [List<SetId>]) -> Map<SetId, Int> {
+  claim every _, count in result { count > 0 }
   claim every set: SetId {
     (result.get(set) else 0) == groups.count(sets => sets.has(set))
   }
@@ -175,6 +202,21 @@ pub spec fn Census.leaf_count(self) -> Int { @shapes[0].order.size }
 
 // How many of the shapes have a set as a group.
 pub spec fn Census.support(self, set: SetId) -> Int { @supports.get(set) else 0 }
+
+// Whether any of the shapes has a set as a group.
+pub spec fn Census.is_group(self, set: SetId) -> Bool { @supports.has(set) }
+
+// Whether `larger` is `smaller` with this leaf added.
+pub spec fn Census.adds(self, smaller: SetId, larger: SetId, added: Int) -> Bool {
+  0 <= added < @leaf_count()
+    and not @has(smaller, added)
+    and @has(larger, added)
+    and @differ_only_by(smaller, larger, added)
+}
+
+pub spec fn Census.differ_only_by(self, a: SetId, b: SetId, excepted: Int) -> Bool {
+  every leaf in 0..@leaf_count() { leaf == excepted or @has(a, leaf) == @has(b, leaf) }
+}
 
 // Whether `ids` are the sets of a shape's groups, in order.
 pub spec fn are_groups(sets: LeafSets, ids: [SetId], shape: Shape) -> Bool {

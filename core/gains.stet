@@ -19,7 +19,7 @@ data Outline { size: Size, bounds: Bounds }
 data Pair { smaller: SetId, larger: SetId }
 
 pub fn measure(shapes: [Shape], needed: Size) -> Gains {
-  proved require are_aligned(shapes)
+  proved require are_aligned(shapes) and needed > 0
 
   census = Census.of(shapes)
   var gains = List.filled(shapes[0].order.size, 0), outlines = Map<SetId, Outline>()
@@ -41,7 +41,7 @@ pub fn measure(shapes: [Shape], needed: Size) -> Gains {
     gains[leaf] += Int(pooled >= needed) - Int(smaller >= needed) - Int(larger >= needed)
   }
 
-  Gains { agreed: census.agreed(needed).size, of_leaves: gains }
+  Gains { agreed: census.count_agreed(needed), of_leaves: gains }
 }
 
 // Returns the leaves without which a group would have just one leaf, or all that are left.

@@ -96,9 +96,16 @@ pub fn LeafSets.union(edit self, first: SetId, second: SetId) -> SetId {
 // If `larger` is `smaller` with one more leaf, returns that leaf.
 // allow(deep-input): each level takes one bit off the leaves' numbers.
 pub fn LeafSets.extra_leaf(self, smaller: SetId, larger: SetId) -> Size? {
+  require smaller < @entries.size, larger < @entries.size
   claim terminates
+  claim if result is some(number) { @adds(smaller, larger, Leaf { number }) }
+  claim every leaf: Leaf {
+    if @adds(smaller, larger, leaf) { result is some(number) and number == leaf.number }
+  }
+
   decreases larger
 
+  proof halves_differ_by_the_leaf(self, smaller, larger)
   if larger == empty or larger == smaller { return none }
   if larger == only_zero {
     return if smaller == empty { 0 } else { none }
@@ -152,6 +159,14 @@ pub spec fn LeafSets.stands_for(self, set: SetId, leaves: [Size]) -> Bool {
   @knows(set) and every leaf: Leaf {
     @has(set, leaf) == any number in leaves { number == leaf.number }
   }
+}
+
+// Whether `larger` is `smaller` with this leaf added.
+pub spec fn LeafSets.adds(self, smaller: SetId, larger: SetId, added: Leaf) -> Bool {
+  opaque
+
+  not @has(smaller, added)
+    and every leaf: Leaf { @has(larger, leaf) == (@has(smaller, leaf) or leaf == added) }
 }
 
 // Every id that `before` gave out still means the same set.

@@ -9,10 +9,10 @@ pub data Best { leaves: List<Size>, agreed_before: Int, agreed_after: Int }
 
 // Tries the sets from the smallest up, and in ascending order, and keeps the first of the best.
 pub fn best(shapes: [Shape], needed: Size, max_leaves: Size) -> Best {
-  proved require are_aligned(shapes)
+  proved require are_aligned(shapes) and needed > 0
 
   leaf_count = shapes[0].order.size
-  agreed_before = Census.of(shapes).agreed(needed).size
+  agreed_before = Census.of(shapes).count_agreed(needed)
   var found = Best { leaves: [], agreed_before, agreed_after: agreed_before }
 
   for count in 1..=max_leaves {

@@ -98,7 +98,7 @@ proof fn full_masks_match(a: Shape, ours: Span, b: Shape, theirs: Span) {
   }
 }
 
-proof fn full_mask_has_the_support(shapes: [Shape], needed: Int, owner: Shape, group: Span) {
+pub proof fn full_mask_has_the_support(shapes: [Shape], needed: Int, owner: Shape, group: Span) {
   require are_aligned(shapes),
     owner.order.size == shapes[0].order.size,
     owner.groups.has(group),

@@ -50,3 +50,93 @@ pub proof fn ids_compare_leaves(sets: LeafSets, a: SetId, in_a: [Size], b: SetId
   prove every number in in_a { sets.has(a, Leaf { number }) }
   prove every number in in_b { sets.has(b, Leaf { number }) }
 }
+
+spec fn Leaf.doubled(self, bit: Int) -> Leaf {
+  require 0 <= bit <= 1
+
+  Leaf { number: 2 * @number + bit }
+}
+
+proof fn halves_hold_the_leaves(sets: LeafSets, set: SetId) {
+  require sets.knows(set)
+  claim every leaf: Leaf {
+    sets.has(set, leaf) == sets.has(sets.halves(set).holding(leaf), leaf.half())
+  }
+}
+
+// One set adds a leaf to another just if one of its halves does, and the other halves are the same.
+proof fn one_half_adds_the_leaf(sets: LeafSets, smaller: SetId, larger: SetId, added: Leaf) {
+  require sets.knows(smaller), sets.knows(larger)
+
+  spec a = sets.halves(smaller)
+  spec b = sets.halves(larger)
+  spec neighbor = added.half().doubled(1 - added.number % 2)
+  claim sets.adds(smaller, larger, added)
+    == (sets.adds(a.holding(added), b.holding(added), added.half())
+      and a.holding(neighbor) == b.holding(neighbor))
+
+  halves_hold_the_leaves(sets, smaller)
+  halves_hold_the_leaves(sets, larger)
+  ids_are_exact(sets, a.holding(neighbor), b.holding(neighbor))
+  bit = added.number % 2
+  prove every leaf: Leaf {
+    sets.has(a.holding(added), leaf) == sets.has(smaller, leaf.doubled(bit))
+      and sets.has(b.holding(added), leaf) == sets.has(larger, leaf.doubled(bit))
+  }
+
+  prove every leaf: Leaf {
+    sets.has(a.holding(neighbor), leaf) == sets.has(smaller, leaf.doubled(1 - bit))
+      and sets.has(b.holding(neighbor), leaf) == sets.has(larger, leaf.doubled(1 - bit))
+  }
+
+  if sets.adds(smaller, larger, added) {
+    prove sets.adds(a.holding(added), b.holding(added), added.half())
+    prove a.holding(neighbor) == b.holding(neighbor)
+  }
+}
+
+// What each line of `extra_leaf` relies on.
+proof fn halves_differ_by_the_leaf(sets: LeafSets, smaller: SetId, larger: SetId) {
+  require sets.knows(smaller), sets.knows(larger)
+
+  spec a = sets.halves(smaller)
+  spec b = sets.halves(larger)
+  claim every leaf: Leaf {
+    if sets.adds(smaller, larger, leaf) {
+      larger != empty
+        and larger != smaller
+        and if larger == only_zero { smaller == empty and leaf.number == 0 }
+    }
+  } by {
+    ids_are_exact(sets, smaller, empty)
+  }
+
+  claim sets.adds(empty, only_zero, Leaf { number: 0 })
+  claim every leaf: Leaf {
+    if sets.adds(smaller, larger, leaf) {
+      if leaf.number % 2 == 0 {
+        a.odds == b.odds and sets.adds(a.evens, b.evens, leaf.half())
+      } else {
+        a.odds != b.odds and a.evens == b.evens and sets.adds(a.odds, b.odds, leaf.half())
+      }
+    }
+  } by {
+    one_half_adds_the_leaf(sets, smaller, larger, leaf)
+  }
+
+  claim every leaf: Leaf {
+    if a.odds == b.odds and sets.adds(a.evens, b.evens, leaf) {
+      sets.adds(smaller, larger, leaf.doubled(0))
+    }
+  } by {
+    one_half_adds_the_leaf(sets, smaller, larger, leaf.doubled(0))
+  }
+
+  claim every leaf: Leaf {
+    if a.evens == b.evens and sets.adds(a.odds, b.odds, leaf) {
+      sets.adds(smaller, larger, leaf.doubled(1))
+    }
+  } by {
+    one_half_adds_the_leaf(sets, smaller, larger, leaf.doubled(1))
+  }
+}

@@ -131,3 +131,16 @@ pub proof fn groups_differ(shape: Shape, earlier: Int, later: Int) {
   prove shape.holds(group, shape.order[group.start])
     and shape.holds(group, shape.order[group.end - 1])
 }
+
+pub proof fn size_counts_the_leaves(shape: Shape, group: Span) {
+  require group.end <= shape.order.size
+  claim group.size() == range_list(0, shape.order.size).count(leaf => shape.holds(group, leaf))
+
+  held = range_list(0, shape.order.size).filter(leaf => shape.holds(group, leaf))
+  pigeonhole_in_range(held, leaf => position_in(shape.order, leaf), group.start, group.end)
+  prove every leaf in shape.order[group.start..group.end] { held.has(leaf) } by {
+    prove range_list(0, shape.order.size)[leaf] == leaf
+  }
+
+  pigeonhole(shape.order[group.start..group.end], leaf => Int(leaf), held)
+}
