@@ -5,10 +5,18 @@
 
 pub module
 
-part tree, compare, consensus, wanderers, terms, proofs/tree, proofs/from_groups, proofs/consensus
+part tree
+part compare
+part consensus
+part wanderers
+part terms
+part proofs/tree
+part proofs/from_groups
+part proofs/consensus
+part proofs/wanderers
 
 import scan
-import ./core/agreement { Mask, agreed_masks, agreed_on, masks_of }
+import ./core/agreement { Mask, agreed_masks, agreed_on, all_but, masks_of }
 import ./core/assembly
 import ./core/census { Census }
 import ./core/conflicts

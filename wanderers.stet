@@ -16,16 +16,42 @@ pub data Wanderer { name: Text, gain: Int }
 // Finds each leaf whose removal alone would let more groups agree. The gains don't add up, since
 // two leaves may stand in the way of the same group.
 pub fn wanderers(trees: [Tree], threshold: Threshold = :majority) -> Wanderers fails Problem {
+  claim succeeds == (has_common_leaf(trees) and threshold.suits(trees.size))
+  claim if succeeds {
+    are_left_out(trees, result.left_out) and are_by_gain(result.leaves)
+  }
+
+  claim if succeeds and align(trees) returns common {
+    needed = threshold.trees_needed(trees.size)
+    result.agreed == agreed_among(trees, needed, common.leaves)
+      and are_wanderers(result.leaves, trees, needed, common.leaves)
+  }
+
   aligned = align(trees)
-  measured = gains.measure(aligned.shapes, threshold.trees_needed(trees.size))
+  needed = threshold.trees_needed(trees.size)
+  measured = gains.measure(aligned.shapes, needed)
+  proof gains_go_by_name(trees, aligned.leaves, aligned.shapes, needed)
+  leaves = greatest_first(aligned.leaves, measured.of_leaves)
+  Wanderers { agreed: measured.agreed, leaves, left_out: aligned.left_out }
+}
+
+// Returns the leaves whose gains are above zero.
+fn greatest_first(names: [Text], gains_of: [Int]) -> List<Wanderer> {
+  proved require is_ascending(names) and gains_of.size == names.size
+  claim are_by_gain(result) and are_gainers(result, names, gains_of, names.size)
 
   var leaves = List<Wanderer>()
-  for leaf, gain in measured.of_leaves {
-    if gain > 0 { leaves.push(Wanderer { name: aligned.leaves[leaf], gain }) }
+  for leaf, gain in gains_of {
+    invariant are_gainers(leaves, names, gains_of, leaf)
+    invariant every at, later in leaves {
+      every before in 0..at { leaves[before].name < later.name }
+    }
+
+    if gain > 0 { leaves.push(Wanderer { name: names[leaf], gain }) }
   }
 
   leaves.sort_by_int(leaf => -leaf.gain)
-  Wanderers { agreed: measured.agreed, leaves, left_out: aligned.left_out }
+  leaves
 }
 
 pub data Removal {
@@ -53,5 +79,36 @@ pub fn best_removal(trees: [Tree], max_leaves: Size, threshold: Threshold = :maj
     agreed: best.agreed_before,
     gain: best.agreed_after - best.agreed_before,
     left_out: aligned.left_out,
+  }
+}
+
+// How many more groups are agreed without some of the common leaves.
+spec fn gain_without(trees: [Tree], needed: Int, common: [Text], removed: [Text]) -> Int {
+  opaque
+
+  agreed_among(trees, needed, common.filter(name => not removed.has(name)))
+    - agreed_among(trees, needed, common)
+}
+
+// Whether these are just the common leaves whose removal gains something, each with its true gain.
+spec fn are_wanderers(found: [Wanderer], trees: [Tree], needed: Int, common: [Text]) -> Bool {
+  (every leaf in found {
+    common.has(leaf.name)
+      and leaf.gain > 0
+      and leaf.gain == gain_without(trees, needed, common, [leaf.name])
+  })
+    and every name in common {
+      if gain_without(trees, needed, common, [name]) > 0 {
+        any leaf in found { leaf.name == name }
+      }
+    }
+}
+
+spec fn are_by_gain(found: [Wanderer]) -> Bool {
+  every at, later in found {
+    every before in 0..at {
+      found[before].gain > later.gain
+        or (found[before].gain == later.gain and found[before].name < later.name)
+    }
   }
 }

@@ -77,3 +77,15 @@ pub spec fn all_masks(shapes: [Shape], leaves: [Int]) -> List<List<Mask>> {
 pub spec fn agreed_on(shapes: [Shape], needed: Int, leaves: [Int]) -> Int {
   agreed_masks(all_masks(shapes, leaves), needed).size
 }
+
+// The numbers of all the leaves but one.
+pub spec fn all_but(leaf_count: Int, removed: Int) -> List<Int> {
+  opaque
+
+  require 0 <= removed < leaf_count
+  claim result.size == leaf_count - 1 and every at, leaf in result {
+    leaf == if at < removed { at } else { at + 1 }
+  }
+
+  range_list(0, leaf_count).without(removed)
+}

@@ -102,6 +102,7 @@ pub fn Census.agreed(self, needed: Int) -> List<SetId> {
 pub fn Census.count_agreed(self, needed: Size) -> Size {
   proved require needed > 0
   claim result == agreed_on(@shapes, needed, range_list(0, @leaf_count()))
+  claim result == @supports.keys().count(set => @support(set) >= needed)
 
   sets = @agreed(needed)
   proof ids_count_the_agreed(self, needed, sets)

@@ -5,10 +5,12 @@
 // group dissolves if it's left with one leaf or with all of them. And two groups that differ only
 // by that leaf become one, which pools their support.
 
-part proofs/pairs
+part proofs/pairs, proofs/gains
 
+import ./agreement { agreed_on, all_but, all_masks, is_agreed, masks_are_equal }
 import ./census {
-  Census, adding_a_leaf_adds_one, ids_are_distinct, ids_are_groups, sets_have_their_groups_size,
+  groups_are_their_leaves, picked_ids_count_the_agreed, sets_have_their_groups_masks, Census,
+  adding_a_leaf_adds_one, ids_are_distinct, ids_are_groups, sets_have_their_groups_size,
   sets_hold_their_groups,
 }
 import ./leaf_sets { SetId }
@@ -28,16 +30,32 @@ data Pair { smaller: SetId, larger: SetId }
 pub fn measure(shapes: [Shape], needed: Size) -> Gains {
   proved require are_aligned(shapes) and needed > 0
 
+  spec leaf_count = shapes[0].order.size
+  claim result.agreed == agreed_on(shapes, needed, range_list(0, leaf_count))
+  claim result.of_leaves.size == leaf_count and every leaf, gain in result.of_leaves {
+    result.agreed + gain == agreed_on(shapes, needed, all_but(leaf_count, leaf))
+  }
+
   census = Census.of(shapes)
   (outlines, losses) = survey(census, needed)
-  var gains = losses
   overlaps = count_overlaps(census)
-  for pair, leaf in merging_pairs(census, outlines, needed) {
+  pairs = merging_pairs(census, outlines, needed)
+
+  var gains = copy losses
+  for at, entry in pairs.entry_list() {
+    invariant gains.size == losses.size
+    invariant every leaf, gain in gains {
+      gain == losses[leaf] + merging_gain(census, needed, pairs.entry_list()[..at], leaf)
+    }
+
+    (pair, leaf) = (entry.key, entry.value)
     (smaller, larger) = (census.supports[pair.smaller], census.supports[pair.larger])
     pooled = smaller + larger - (overlaps.get(pair) else 0)
+    prove is_pair(census, pair) and pooled == pooled_support(census, pair)
     gains[leaf] += Int(pooled >= needed) - Int(smaller >= needed) - Int(larger >= needed)
   }
 
+  proof changes_give_the_new_count(census, needed, outlines.keys(), pairs)
   Gains { agreed: census.count_agreed(needed), of_leaves: gains }
 }
 

@@ -168,3 +168,17 @@ pub proof fn shape_counts_the_agreed(shapes: [Shape], needed: Int, tree: Shape) 
 
   list_counts_the_agreed(trees, needed, masks)
 }
+
+pub proof fn count_tells_a_group(mask: Mask) {
+  claim mask.is_group() == (2 <= mask.bits.count(bit => bit) < mask.bits.size)
+
+  held = range_list(0, mask.bits.size).filter(at => mask.has(at))
+  prove held.size == mask.bits.count(bit => bit)
+  prove every at in 0..mask.bits.size { held.has(at) == mask.has(at) } by {
+    prove range_list(0, mask.bits.size)[at] == at
+  }
+
+  if held.size >= 2 {
+    prove held[0] < held[1] and mask.has(held[0]) and mask.has(held[1])
+  }
+}
