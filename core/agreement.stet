@@ -3,7 +3,7 @@
 // It shares nothing with the code that does the counting: it writes out what's left of every group,
 // and counts the different ones that enough of the trees have.
 
-part proofs/agreement
+part proofs/agreement, proofs/most_groups
 
 import ./shape {
   Shape, Span, are_aligned, group_is_proper, groups_differ, matching_is_same_leaves, same_leaves,

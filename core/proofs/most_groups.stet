@@ -1,0 +1,182 @@
+// Why n leaves have at most n - 2 agreed groups.
+//
+// Agreed groups are nested or apart. Give each, and the whole too, the lowest of its leaves that
+// isn't in its first child. No two get the same leaf, and none gets the lowest of all.
+
+part of agreement
+
+spec fn Mask.is_inside(self, outer: Mask) -> Bool {
+  every at in 0..@bits.size {
+    if @has(at) { outer.has(at) }
+  }
+}
+
+spec fn Mask.is_apart_from(self, other: Mask) -> Bool {
+  every at in 0..@bits.size { not (@has(at) and other.has(at)) }
+}
+
+spec fn is_hierarchy(family: [Mask], leaf_count: Int) -> Bool {
+  (every mask in family {
+    mask.bits.size == leaf_count and any a in 0..leaf_count {
+      any b in 0..a { mask.has(a) and mask.has(b) }
+    }
+  })
+    and every a in family {
+      every b in family { a.is_inside(b) or b.is_inside(a) or a.is_apart_from(b) }
+    }
+}
+
+spec fn Mask.lowest(self) -> Int {
+  opaque
+
+  claim 0 <= result <= @bits.size and (result == @bits.size or @has(result))
+  claim every at in 0..result { not @has(at) }
+
+  @bits.find(true) else @bits.size
+}
+
+// The leaves of this mask that aren't in the other.
+spec fn Mask.minus(self, other: Mask) -> Mask {
+  opaque
+
+  claim result.bits.size == @bits.size
+    and every at in 0..@bits.size { result.has(at) == (@has(at) and not other.has(at)) }
+
+  Mask { bits: range_list(0, @bits.size).map(at => @has(at) and not other.has(at)) }
+}
+
+spec fn Mask.lowest_alone(self) -> Mask {
+  opaque
+
+  claim result.bits.size == @bits.size
+    and every at in 0..@bits.size { result.has(at) == (at == @lowest()) }
+
+  Mask { bits: range_list(0, @bits.size).map(at => at == @lowest()) }
+}
+
+spec fn Mask.starts(self, outer: Mask) -> Bool {
+  @has(outer.lowest()) and @is_inside(outer) and not outer.is_inside(self)
+}
+
+// The largest of the first `end` masks that starts `outer`, or else just its lowest leaf.
+spec fn first_child(family: [Mask], outer: Mask, end: Int) -> Mask {
+  require is_hierarchy(family, outer.bits.size), family.has(outer), 0 <= end <= family.size
+  claim result.starts(outer) and (result == outer.lowest_alone() or family.has(result))
+  claim every at in 0..end {
+    if family[at].starts(outer) { family[at].is_inside(result) }
+  }
+
+  decreases end
+
+  if end == 0 { return outer.lowest_alone() }
+  (earlier, last) = (first_child(family, outer, end - 1), family[end - 1])
+  if last.starts(outer) and earlier.is_inside(last) { last } else { earlier }
+}
+
+spec fn own_leaf(family: [Mask], mask: Mask) -> Int {
+  opaque
+
+  if not (is_hierarchy(family, mask.bits.size) and family.has(mask)) { return 0 }
+  mask.minus(first_child(family, mask, family.size)).lowest()
+}
+
+proof fn own_leaf_is_a_later_one(family: [Mask], mask: Mask) {
+  require is_hierarchy(family, mask.bits.size), family.has(mask)
+  claim own_leaf(family, mask) == mask.minus(first_child(family, mask, family.size)).lowest()
+  claim mask.lowest() < own_leaf(family, mask) and mask.has(own_leaf(family, mask))
+}
+
+proof fn nested_masks_own_different_leaves(family: [Mask], inner: Mask, outer: Mask) {
+  require is_hierarchy(family, outer.bits.size),
+    family.has(inner),
+    family.has(outer),
+    inner.is_inside(outer),
+    inner != outer
+  claim own_leaf(family, inner) != own_leaf(family, outer)
+
+  own_leaf_is_a_later_one(family, inner)
+  own_leaf_is_a_later_one(family, outer)
+  masks_are_equal(inner, outer)
+  child = first_child(family, outer, family.size)
+  if own_leaf(family, inner) == own_leaf(family, outer) {
+    prove inner.has(inner.lowest()) and not outer.minus(child).has(inner.lowest())
+    prove child.has(inner.lowest()) and not child.has(own_leaf(family, inner))
+    prove inner.starts(outer)
+  }
+}
+
+proof fn hierarchies_are_small(family: [Mask], leaf_count: Int) {
+  require is_hierarchy(family, leaf_count), family.all_distinct(mask => mask), leaf_count > 0
+  claim family.size < leaf_count
+
+  prove every mask in family { 0 < own_leaf(family, mask) < leaf_count } by {
+    own_leaf_is_a_later_one(family, mask)
+  }
+
+  prove every i, a in family {
+    every j in 0..i { own_leaf(family, a) != own_leaf(family, family[j]) }
+  } by {
+    b = family[j]
+    own_leaf_is_a_later_one(family, a)
+    own_leaf_is_a_later_one(family, b)
+    if a.is_inside(b) { nested_masks_own_different_leaves(family, a, b) }
+    if b.is_inside(a) { nested_masks_own_different_leaves(family, b, a) }
+  }
+
+  pigeonhole_in_range(family, mask => own_leaf(family, mask), 1, leaf_count)
+}
+
+proof fn one_shapes_masks_fit(shape: Shape, leaves: [Int], ours: Span, theirs: Span) {
+  require shape.groups.has(ours), shape.groups.has(theirs)
+
+  spec a = mask_of(shape, ours, leaves)
+  spec b = mask_of(shape, theirs, leaves)
+  claim a.is_inside(b) or b.is_inside(a) or a.is_apart_from(b)
+
+  prove ours.is_within(theirs)
+    or theirs.is_within(ours)
+    or ours.end <= theirs.start
+    or theirs.end <= ours.start
+}
+
+// Two majorities of the shapes have a shape in common.
+proof fn agreed_masks_fit(shapes: [Shape], needed: Int, leaves: [Int], a: Mask, b: Mask) {
+  spec trees = all_masks(shapes, leaves)
+
+  require shapes.size < 2 * needed, is_agreed(trees, needed, a), is_agreed(trees, needed, b)
+
+  claim a.bits.size == leaves.size and (a.is_inside(b) or b.is_inside(a) or a.is_apart_from(b))
+
+  counts_overlap(trees, masks => masks.has(a), masks => masks.has(b))
+  which = trees.find_where(masks => masks.has(a) and masks.has(b)) else 0
+  (shape, masks) = (shapes[which], trees[which])
+  one_shapes_masks_fit(
+    shape,
+    leaves,
+    shape.groups[masks.find(a) else 0],
+    shape.groups[masks.find(b) else 0],
+  )
+}
+
+pub proof fn few_groups_can_agree(shapes: [Shape], needed: Int, leaves: [Int]) {
+  require shapes.size < 2 * needed
+  claim agreed_on(shapes, needed, leaves) <= max(leaves.size - 2, 0)
+
+  agreed = agreed_masks(all_masks(shapes, leaves), needed)
+  prove every a in agreed {
+    every b in agreed {
+      a.bits.size == leaves.size and (a.is_inside(b) or b.is_inside(a) or a.is_apart_from(b))
+    }
+  } by {
+    agreed_masks_fit(shapes, needed, leaves, a, b)
+  }
+
+  if agreed.size > 0 {
+    whole = Mask { bits: leaves.map(_ => true) }
+    prove every mask in agreed { mask.is_group() and mask.bits.size == leaves.size }
+    prove agreed[0].is_group() and whole.has(0) and whole.has(1)
+    prove every mask in agreed { mask.is_inside(whole) and mask != whole }
+    prove is_hierarchy(agreed + [whole], leaves.size)
+    hierarchies_are_small(agreed + [whole], leaves.size)
+  }
+}
