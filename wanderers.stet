@@ -72,14 +72,38 @@ pub data Removal {
 // the number of leaves.
 pub fn best_removal(trees: [Tree], max_leaves: Size, threshold: Threshold = :majority) -> Removal
     fails Problem {
-  aligned = align(trees)
-  best = removal.best(aligned.shapes, threshold.trees_needed(trees.size), max_leaves)
-  Removal {
-    leaves: best.leaves.map(leaf => aligned.leaves[leaf]),
+  claim succeeds == (has_common_leaf(trees) and threshold.suits(trees.size))
+  claim if succeeds {
+    are_left_out(trees, result.left_out) and is_ascending(result.leaves)
+  }
+
+  claim if succeeds and align(trees) returns common {
+    needed = threshold.trees_needed(trees.size)
+    result.agreed == agreed_among(trees, needed, common.leaves)
+      and result.gain == gain_without(trees, needed, common.leaves, result.leaves)
+      and none_gains_more(result, trees, needed, common.leaves, max_leaves)
+  }
+
+  // Nobody is told to drop more leaves than they allowed, or one that isn't in every tree, or to
+  // drop any for nothing.
+  claim if succeeds {
+    result.leaves.size <= max_leaves
+      and result.leaves.all(name => is_common(trees, name))
+      and if result.leaves.is_empty() { result.gain == 0 } else { result.gain > 0 }
+  }
+
+  Aligned { leaves, left_out, shapes } = align(trees)
+  needed = threshold.trees_needed(trees.size)
+  best = removal.best(shapes, needed, max_leaves)
+  found = Removal {
+    leaves: best.leaves.map(leaf => leaves[leaf]),
     agreed: best.agreed_before,
     gain: best.agreed_after - best.agreed_before,
-    left_out: aligned.left_out,
+    left_out,
   }
+
+  proof best_numbers_are_the_best_names(trees, leaves, shapes, needed, max_leaves, best, found)
+  found
 }
 
 // How many more groups are agreed without some of the common leaves.
@@ -88,6 +112,22 @@ spec fn gain_without(trees: [Tree], needed: Int, common: [Text], removed: [Text]
 
   agreed_among(trees, needed, common.filter(name => not removed.has(name)))
     - agreed_among(trees, needed, common)
+}
+
+// Whether no list of up to `max_leaves` names gains more, and no shorter one gains as much.
+spec fn none_gains_more(
+  found: Removal,
+  trees: [Tree],
+  needed: Int,
+  common: [Text],
+  max_leaves: Int,
+) -> Bool {
+  every removed: List<Text> {
+    if removed.size <= max_leaves {
+      gain_without(trees, needed, common, removed)
+        <= found.gain - Int(removed.size < found.leaves.size)
+    }
+  }
 }
 
 // Whether these are just the common leaves whose removal gains something, each with its true gain.

@@ -17,6 +17,7 @@ pub data Best { leaves: List<Size>, agreed_before: Int, agreed_after: Int }
 pub fn best(shapes: [Shape], needed: Size, max_leaves: Size) -> Best {
   proved require are_aligned(shapes) and shapes.size < 2 * needed
   claim result.is_true(shapes, needed) and result.leaves.size <= max_leaves
+  claim if result.leaves.is_empty() { result.agreed_after == result.agreed_before }
   claim result.is_best(shapes, needed, max_leaves)
 
   leaf_count = shapes[0].order.size

@@ -49,3 +49,89 @@ proof fn gains_go_by_name(trees: [Tree], common: [Text], shapes: [Shape], needed
 
   agreed_goes_by_name(trees, common, shapes, needed, common, range_list(0, common.size))
 }
+
+proof fn filtering_names_filters_numbers(common: [Text], removed: [Text], numbers: [Int]) {
+  require is_ascending(common),
+    every leaf, name in common { numbers.has(leaf) == removed.has(name) }
+
+  spec kept = removal.others(common.size, numbers)
+  claim common.filter(name => not removed.has(name)) == kept.map(leaf => common[leaf])
+
+  (filtered, named) = (common.filter(name => not removed.has(name)), kept.map(leaf => common[leaf]))
+  prove is_ascending(filtered) and is_ascending(named)
+  prove every name in filtered { named.has(name) } by { prove kept.has(number_of(common, name)) }
+  prove every name in named { filtered.has(name) }
+  same_members_sorted(filtered, named, (a, b) => a < b)
+}
+
+proof fn removal_goes_by_name(
+  trees: [Tree],
+  common: [Text],
+  shapes: [Shape],
+  needed: Int,
+  removed: [Text],
+  numbers: [Int],
+) {
+  require are_restricted(trees, common, shapes), is_ascending(common), trees.size > 0
+  require every leaf, name in common { numbers.has(leaf) == removed.has(name) }
+  claim gain_without(trees, needed, common, removed) + agreed_among(trees, needed, common)
+    == removal.agreed_without(shapes, needed, numbers)
+
+  filtering_names_filters_numbers(common, removed, numbers)
+  agreed_goes_by_name(
+    trees,
+    common,
+    shapes,
+    needed,
+    common.filter(name => not removed.has(name)),
+    removal.others(common.size, numbers),
+  )
+}
+
+// The numbers of those common leaves that are named.
+spec fn choice_of(common: [Text], removed: [Text]) -> removal.Choice {
+  opaque
+
+  require is_ascending(common)
+  claim removal.is_choice(result.leaves, common.size)
+  claim every leaf, name in common { result.leaves.has(leaf) == removed.has(name) } by {
+    prove range_list(0, common.size)[leaf] == leaf
+  }
+
+  removal.Choice { leaves: range_list(0, common.size).filter(leaf => removed.has(common[leaf])) }
+}
+
+proof fn best_numbers_are_the_best_names(
+  trees: [Tree],
+  common: [Text],
+  shapes: [Shape],
+  needed: Int,
+  max_leaves: Int,
+  best: removal.Best,
+  found: Removal,
+) {
+  require are_restricted(trees, common, shapes),
+    is_ascending(common),
+    best.is_true(shapes, needed),
+    best.is_best(shapes, needed, max_leaves)
+  require found.leaves.size == best.leaves.size,
+    every at, leaf in best.leaves { found.leaves[at] == common[leaf] }
+  require found.gain == best.agreed_after - best.agreed_before
+  claim best.agreed_before == agreed_among(trees, needed, common)
+  claim found.gain == gain_without(trees, needed, common, found.leaves)
+  claim none_gains_more(found, trees, needed, common, max_leaves)
+
+  gains_go_by_name(trees, common, shapes, needed)
+  names_have_their_numbers(common)
+  removal_goes_by_name(trees, common, shapes, needed, found.leaves, best.leaves)
+  prove every removed: List<Text> {
+    if removed.size <= max_leaves {
+      gain_without(trees, needed, common, removed)
+        <= found.gain - Int(removed.size < found.leaves.size)
+    }
+  } by {
+    set = choice_of(common, removed)
+    pigeonhole(set.leaves, leaf => common[leaf], removed)
+    removal_goes_by_name(trees, common, shapes, needed, removed, set.leaves)
+  }
+}
