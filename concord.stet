@@ -22,6 +22,7 @@ import ./core/census { Census }
 import ./core/conflicts
 import ./core/gains
 import ./core/links { Links, root, root_is_above }
+import ./core/merging
 import ./core/nesting
 import ./core/newick
 import ./core/removal

@@ -142,6 +142,30 @@ spec fn Tree.is_made_of(self, groups: [List<Text>]) -> Bool {
     }
 }
 
+// Whether the tree's groups are just the clusters that have two leaves or more, but not all.
+spec fn Tree.has_clusters(self, names: [Text], merges: [(Int, Int)]) -> Bool {
+  (every group in @shape.groups {
+    any at in 0..merges.size { @is_cluster(group, names, merges, names.size + at) }
+  })
+    and every at in 0..merges.size {
+      if merging.is_group(names.size, merges, names.size + at) {
+        any group in @shape.groups { @is_cluster(group, names, merges, names.size + at) }
+      }
+    }
+}
+
+spec fn Tree.is_cluster(
+  self,
+  group: Span,
+  names: [Text],
+  merges: [(Int, Int)],
+  cluster: Int,
+) -> Bool {
+  every leaf, name in names {
+    @holds(group, name) == merging.holds(names.size, merges, cluster, leaf)
+  }
+}
+
 spec fn Tree.is_named(self, group: Span, names: [Text]) -> Bool {
   every leaf in @leaves { @holds(group, leaf) == names.has(leaf) }
 }

@@ -116,18 +116,16 @@ fn members_of(groups: [List<Text>], leaves: [Text]) -> List<Set<Size>> {
 // leaves are clusters 0 to n - 1, and the merge at position i makes cluster n + i. If the run
 // stopped early, the clusters that remain are the children of the root.
 pub fn Tree.from_merges(leaves: [Text], merges: [(Int, Int)]) -> Tree fails InvalidTree {
-  // The last merge is node 1 and the first is the last node, so parents come before children.
-  var parents = List.filled(leaves.size + merges.size, root)
-  for at, (left, right) in merges {
-    for cluster in [left, right] {
-      is_available = 0 <= cluster < leaves.size + at and parents[cluster] == root
-      if not is_available { fail InvalidTree.bad_merge(at) }
-      parents[cluster] = merges.size - at
-    }
+  claim succeeds == (can_be_leaves(leaves) and merging.are_valid(leaves.size, merges))
+  claim if succeeds {
+    result.has_just(leaves) and result.has_clusters(leaves, merges)
   }
 
-  node_parents = [root] + parents.split_off(leaves.size).reversed()
-  Tree.from_links(leaves, Links { leaf_parents: parents, node_parents })
+  links = merging.link(leaves.size, merges) catch bad { fail InvalidTree.bad_merge(bad.at) }
+  spec merged = links
+  tree = Tree.from_links(leaves, links)
+  proof nodes_are_the_clusters(tree, leaves, merges, merged)
+  tree
 }
 
 // Makes a tree whose leaves have these names, in the order that `links` has them.

@@ -58,18 +58,7 @@ proof fn nodes_are_the_groups(
     tree.has_nodes_of(links, leaves)
   claim tree.is_made_of(groups)
 
-  names_have_their_numbers(tree.leaves)
-  prove every leaf, parent in links.leaf_parents { links.holds(root, leaf) } by {
-    root_is_above(links, parent)
-  }
-
-  prove every group in tree.shape.groups { not tree.is_node(group, links, leaves, root) } by {
-    group_is_proper(tree.shape, group)
-    prove every leaf, name in tree.leaves {
-      tree.holds(group, name) == tree.shape.holds(group, leaf)
-    }
-  }
-
+  root_is_no_group(tree, leaves, links)
   prove every at, names in groups {
     every node in 1..links.node_parents.size {
       if nesting.is_node_of(links, node, members[at]) {

@@ -79,3 +79,42 @@ proof fn sorting_keeps_the_nodes(
     if given.is_group(node) { sorted.is_group(node) }
   }
 }
+
+proof fn root_is_no_group(tree: Tree, names: [Text], links: Links) {
+  require links.is_valid(), links.leaf_parents.size == names.size, tree.has_just(names)
+  claim not links.is_group(root)
+    and every group in tree.shape.groups { not tree.is_node(group, links, names, root) }
+
+  names_have_their_numbers(tree.leaves)
+  prove every leaf, parent in links.leaf_parents { links.holds(root, leaf) } by {
+    root_is_above(links, parent)
+  }
+
+  prove every group in tree.shape.groups { not tree.is_node(group, links, names, root) } by {
+    group_is_proper(tree.shape, group)
+    prove every leaf, name in tree.leaves {
+      tree.holds(group, name) == tree.shape.holds(group, leaf)
+    }
+  }
+}
+
+proof fn nodes_are_the_clusters(tree: Tree, names: [Text], merges: [(Int, Int)], links: Links) {
+  require links.is_valid(),
+    merging.has_clusters(links, names.size, merges),
+    tree.has_just(names),
+    tree.has_nodes_of(links, names)
+  claim tree.has_clusters(names, merges)
+
+  root_is_no_group(tree, names, links)
+  prove every node in 1..merges.size + 1 {
+    every group in tree.shape.groups {
+      if tree.is_node(group, links, names, node) {
+        tree.is_cluster(group, names, merges, names.size + merges.size - node)
+      }
+    }
+  }
+
+  prove every at in 0..merges.size {
+    if merging.is_group(names.size, merges, names.size + at) { links.is_group(merges.size - at) }
+  }
+}

@@ -76,3 +76,15 @@ pub proof fn under_is_transitive(parents: [Size], node: Int, inner: Int, outer: 
 
   if node != inner { under_is_transitive(parents, parents[node], inner, outer) }
 }
+
+// The child of `ancestor` that's on the way down to `node`.
+pub spec fn child_toward(parents: [Size], node: Int, ancestor: Int) -> Int {
+  require is_under(parents, node, ancestor), node != ancestor
+  claim ancestor < result < parents.size
+    and result > 0
+    and parents[result] == ancestor
+    and is_under(parents, node, result)
+  decreases max(node, 0)
+
+  if parents[node] == ancestor { node } else { child_toward(parents, parents[node], ancestor) }
+}
