@@ -62,11 +62,18 @@ pub fn Tree.parse(text: Str) -> Tree fails ParseError {
 // Reads any number of trees in Newick, each ended by a semicolon.
 pub fn Tree.parse_all(text: Str) -> List<Tree> fails ParseError {
   var input = newick.scanner(text), trees = List<Tree>()
-  while input.skip_to_token() is not none { trees.push(read_tree(edit input)) }
+  while input.skip_to_token() is not none {
+    decreases input.remaining()
+
+    trees.push(read_tree(edit input))
+  }
+
   trees
 }
 
 fn read_tree(edit input: scan.Scanner) -> Tree {
+  claim if succeeds { input.remaining() < (old input).remaining() }
+
   _ = input.skip_to_token()
   start = input.offset()
   written = newick.read_tree(edit input)
@@ -130,7 +137,7 @@ pub fn Tree.from_merges(leaves: [Text], merges: [(Int, Int)]) -> Tree fails Inva
 
 // Makes a tree whose leaves have these names, in the order that `links` has them.
 fn Tree.from_links(names: [Text], take links: Links) -> Tree {
-  require links.leaf_parents.size == names.size
+  proved require links.is_valid() and links.leaf_parents.size == names.size
   claim succeeds == can_be_leaves(names)
   claim never fails :conflicting_group(_)
   claim if succeeds { result.has_just(names) and result.has_nodes_of(links, names) }

@@ -72,7 +72,7 @@ pub fn Census.total_distances(self) -> List<Int> {
     result[which] == @shapes.sum(other => shape.distance_to(other))
   }
 
-  all_groups = @groups.sum(sets => Int(sets.size))
+  all_groups = @groups.sum(sets => i128(sets.size))
   var totals = List<Int>()
   for which, sets in @groups {
     invariant totals.size == which
@@ -80,9 +80,10 @@ pub fn Census.total_distances(self) -> List<Int> {
       total == @shapes.sum(other => @shapes[done].distance_to(other))
     }
 
-    matches = sets.sum(set => @supports[set])
+    matches = sets.sum(set => i128(@supports[set]))
     proof supports_give_the_total(self, which)
-    totals.push((sets.size * @groups.size - matches) + (all_groups - matches))
+    total = (i128(sets.size) * @groups.size - matches) + (all_groups - matches)
+    totals.push(Int.of(total) else panic("trees with 2^62 leaves among them can't fit in memory"))
   }
 
   totals
@@ -148,17 +149,19 @@ fn reduce(edit sets: LeafSets, shape: Shape) -> List<SetId> {
   for at, group in reverse shape.groups {
     invariant sets.extends(old sets) and are_runs(sets, runs, shape.order)
     invariant are_groups_from(sets, found, shape, at)
+    invariant runs.size == shape.order.size and are_leaves_or_groups(runs, shape, at)
 
     spec before = sets
     var run = Run { end: group.start, set: empty }
     while run.end < group.end {
       invariant sets.extends(before) and is_run(sets, run, shape.order, group.start)
+      invariant run.end <= group.end
+      decreases group.end - run.end
 
       child = runs[run.end]
       run = Run { end: child.end, set: sets.union(run.set, child.set) }
     }
 
-    if run.end != group.end { panic("a shape's groups never overlap in part") }
     runs[group.start] = run
     found[at] = run.set
   }

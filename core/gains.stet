@@ -31,6 +31,8 @@ pub fn measure(shapes: [Shape], needed: Size) -> Gains {
   proved require are_aligned(shapes) and needed > 0
 
   spec leaf_count = shapes[0].order.size
+  claim 0 <= result.agreed <= 1 << 48
+    and result.of_leaves.all(gain => -(1 << 50) <= gain <= 1 << 48)
   claim result.agreed == agreed_on(shapes, needed, range_list(0, leaf_count))
   claim result.of_leaves.size == leaf_count and every leaf, gain in result.of_leaves {
     result.agreed + gain == agreed_on(shapes, needed, all_but(leaf_count, leaf))
@@ -44,6 +46,7 @@ pub fn measure(shapes: [Shape], needed: Size) -> Gains {
   var gains = copy losses
   for at, entry in pairs.entry_list() {
     invariant gains.size == losses.size
+    invariant every leaf, gain in gains { losses[leaf] - 2 * at <= gain <= losses[leaf] + at }
     invariant every leaf, gain in gains {
       gain == losses[leaf] + merging_gain(census, needed, pairs.entry_list()[..at], leaf)
     }

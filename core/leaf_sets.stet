@@ -29,7 +29,11 @@ pub fn LeafSets.new() -> LeafSets {
   LeafSets { entries }
 }
 
-fn LeafSets.halves(self, set: SetId) -> Halves { @entries.key_at(set) }
+fn LeafSets.halves(self, set: SetId) -> Halves {
+  require set < @entries.size
+
+  @entries.key_at(set)
+}
 
 fn LeafSets.joined(edit self, evens: SetId, odds: SetId) -> SetId {
   proved require @knows(evens) and @knows(odds)
@@ -97,6 +101,7 @@ pub fn LeafSets.union(edit self, first: SetId, second: SetId) -> SetId {
 // allow(deep-input): each level takes one bit off the leaves' numbers.
 pub fn LeafSets.extra_leaf(self, smaller: SetId, larger: SetId) -> Size? {
   require smaller < @entries.size, larger < @entries.size
+  proved require @has_only_sizes(larger)
   claim terminates
   claim if result is some(number) { @adds(smaller, larger, Leaf { number }) }
   claim every leaf: Leaf {
@@ -111,6 +116,7 @@ pub fn LeafSets.extra_leaf(self, smaller: SetId, larger: SetId) -> Size? {
     return if smaller == empty { 0 } else { none }
   }
 
+  proof halves_have_smaller_leaves(self, larger)
   a = @halves(smaller)
   b = @halves(larger)
   if a.odds == b.odds { return 2 * try @extra_leaf(a.evens, b.evens) }
@@ -158,6 +164,13 @@ pub spec fn LeafSets.has(self, set: SetId, leaf: Leaf) -> Bool {
 pub spec fn LeafSets.stands_for(self, set: SetId, leaves: [Size]) -> Bool {
   @knows(set) and every leaf: Leaf {
     @has(set, leaf) == any number in leaves { number == leaf.number }
+  }
+}
+
+// Whether each of a set's leaves fits in a Size.
+pub spec fn LeafSets.has_only_sizes(self, set: SetId) -> Bool {
+  every leaf: Leaf {
+    if @has(set, leaf) { leaf.number <= 1 << 56 }
   }
 }
 

@@ -24,7 +24,7 @@ pub fn Links.add_node(edit self, parent: Size) -> Size {
 
 // Returns how many leaves are under each inner node.
 pub fn Links.node_sizes(self) -> List<Size> {
-  require @is_valid()
+  proved require @is_valid()
   claim result.size == @node_parents.size and result[root] == @leaf_parents.size
   claim every node, size in result {
     size == @leaf_parents.count_of(node) + children_weight(@node_parents, result, node)

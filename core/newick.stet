@@ -16,8 +16,16 @@ pub fn scanner(text: Str) -> scan.Scanner {
 
 // Reads one tree, and the semicolon after it, which may be missing at the end of the text.
 pub fn read_tree(edit input: scan.Scanner) -> Written {
+  claim if succeeds {
+    result.links.is_valid() and result.links.leaf_parents.size == result.names.size
+  }
+
+  claim if succeeds { input.remaining() < (old input).remaining() }
+
   var names = List<Text>(), links = Links {}, open_node = root
   loop {
+    invariant links.is_valid() and open_node < links.node_parents.size
+    invariant links.leaf_parents.size == names.size and input.remaining() <= (old input).remaining()
     decreases input.remaining()
 
     while input.eat_token("(") { open_node = links.add_node(open_node) }
@@ -44,6 +52,7 @@ pub fn read_tree(edit input: scan.Scanner) -> Written {
 // Returns an empty text if no name comes next.
 fn read_name(edit input: scan.Scanner) -> Text {
   claim input.remaining() <= (old input).remaining()
+  claim if succeeds and not result.is_empty() { input.remaining() < (old input).remaining() }
 
   _ = input.skip_to_token()
   start = input.offset()

@@ -43,7 +43,7 @@ pub proof fn has_one_form(a: Shape, b: Shape) {
 // Puts a tree into its one form. Placing the leaves from the lowest up, each with those of its
 // ancestors that have no place yet, orders the children without a sort.
 pub fn Shape.of(links: Links) -> Shape {
-  require links.is_valid()
+  proved require links.is_valid()
   claim result.has_nodes_of(links)
 
   sizes = links.node_sizes()
@@ -101,7 +101,11 @@ pub fn Shape.of(links: Links) -> Shape {
 }
 
 // Returns the leaves of one of this shape's groups.
-pub fn Shape.leaves_in(self, group: Span) -> [Size] { @order[group.start..group.end] }
+pub fn Shape.leaves_in(self, group: Span) -> [Size] {
+  require group.end <= @order.size
+
+  @order[group.start..group.end]
+}
 
 // Returns the tree as links, in which the group at position i is node i + 1.
 pub fn Shape.links(self) -> Links {
@@ -138,6 +142,7 @@ pub fn Shape.links(self) -> Links {
 
 // Returns the shape on just these leaves, which are numbered anew by their positions in the list.
 pub fn Shape.select(self, leaves: [Size]) -> Shape {
+  proved require every leaf in leaves { leaf < @order.size }
   claim result.is_selection(self, leaves)
 
   var links = @links()

@@ -10,6 +10,15 @@ spec fn are_runs(sets: LeafSets, runs: [Run], order: [Size]) -> Bool {
   every start in 0..runs.size { is_run(sets, runs[start], order, start) }
 }
 
+// Whether each run is one leaf, or one of the groups from `first` on.
+spec fn are_leaves_or_groups(runs: [Run], shape: Shape, first: Int) -> Bool {
+  every start, run in runs {
+    run.end == start + 1 or any at, group in shape.groups {
+      at >= first and group.start == start and group.end == run.end
+    }
+  }
+}
+
 pub proof fn id_finds_group(
   sets: LeafSets,
   ids: [SetId],

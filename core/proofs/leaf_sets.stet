@@ -140,3 +140,17 @@ proof fn halves_differ_by_the_leaf(sets: LeafSets, smaller: SetId, larger: SetId
     one_half_adds_the_leaf(sets, smaller, larger, leaf.doubled(1))
   }
 }
+
+proof fn halves_have_smaller_leaves(sets: LeafSets, set: SetId) {
+  require sets.knows(set), sets.has_only_sizes(set)
+  claim sets.has_only_sizes(sets.halves(set).evens) and sets.has_only_sizes(sets.halves(set).odds)
+
+  halves_hold_the_leaves(sets, set)
+  prove every leaf: Leaf {
+    sets.has(sets.halves(set).evens, leaf) == sets.has(set, leaf.doubled(0))
+  }
+
+  prove every leaf: Leaf {
+    sets.has(sets.halves(set).odds, leaf) == sets.has(set, leaf.doubled(1))
+  }
+}

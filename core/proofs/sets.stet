@@ -87,7 +87,9 @@ proof fn groups_have_only_own_leaves(census: Census, set: SetId) {
 
 proof fn only_own_leaves_are_added(census: Census, smaller: SetId, larger: SetId) {
   require census.is_group(smaller), census.is_group(larger)
-  claim census.sets.knows(smaller) and census.sets.knows(larger)
+  claim census.sets.knows(smaller)
+    and census.sets.knows(larger)
+    and census.sets.has_only_sizes(larger)
   claim every leaf: Leaf {
     if census.sets.adds(smaller, larger, leaf) { census.adds(smaller, larger, leaf.number) }
   }
