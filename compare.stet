@@ -22,6 +22,8 @@ pub data Unshared {
 
 // Counts the groups on which two trees agree and disagree.
 pub fn compare(first: Tree, second: Tree) -> Comparison fails Problem {
+  claim terminates
+  claim never panics except ["deep recursion"]
   claim if align([first, second]) returns common {
     spec a = common.shapes[0]
     spec b = common.shapes[1]
@@ -70,6 +72,8 @@ pub data Place { index: Size, distance: Int }
 // Ranks trees by their distance to one tree. All are measured on the same leaves, or a tree could
 // come first just by having fewer.
 pub fn rank(reference: Tree, trees: [Tree]) -> Ranking fails Problem {
+  claim terminates
+  claim never panics except ["deep recursion"]
   claim succeeds == has_common_leaf(trees + [reference])
   claim if succeeds { are_left_out(trees + [reference], result.left_out) }
   claim if succeeds and align(trees + [reference]) returns common {
@@ -86,6 +90,8 @@ pub fn rank(reference: Tree, trees: [Tree]) -> Ranking fails Problem {
 
 // Ranks trees by the sum of their distances to each other, so that the most typical comes first.
 pub fn rank_by_agreement(trees: [Tree]) -> Ranking fails Problem {
+  claim terminates
+  claim never panics except ["deep recursion", Census.total_distances]
   claim succeeds == has_common_leaf(trees)
   claim if succeeds { are_left_out(trees, result.left_out) }
   claim if succeeds and align(trees) returns common {

@@ -39,6 +39,8 @@ pub data SupportedGroup { leaves: List<Text>, support: Int }
 
 // Builds the tree that has just the agreed groups.
 pub fn consensus(trees: [Tree], threshold: Threshold = :majority) -> Consensus fails Problem {
+  claim terminates
+  claim never panics except ["deep recursion"]
   claim succeeds == (has_common_leaf(trees) and threshold.suits(trees.size))
   claim if succeeds {
     are_common(trees, result.tree.leaves) and are_left_out(trees, result.left_out)
@@ -106,6 +108,8 @@ pub fn consensus(trees: [Tree], threshold: Threshold = :majority) -> Consensus f
 
 // Returns the agreed groups, in the order of `Tree.groups`.
 pub fn Consensus.groups(self) -> List<SupportedGroup> {
+  claim terminates
+  claim never panics
   claim result.size == @supports.size
   claim every at, group in result {
     @tree.lists(@tree.shape.groups[at], group.leaves) and group.support == @supports[at]
@@ -121,6 +125,8 @@ pub fn Consensus.groups(self) -> List<SupportedGroup> {
 
 // Writes the tree in Newick, with each group's support as its label.
 pub fn Consensus.newick(self) -> Text {
+  claim terminates
+  claim never panics
   claim result == newick.text_of(@tree.leaves, @tree.shape, @supports)
 
   newick.write(@tree.leaves, @tree.shape, @supports)

@@ -53,6 +53,9 @@ pub type ParseError = scan.ParseError
 // Reads one tree in Newick, such as `((ant,bee),cat);`. Branch lengths, the labels of inner nodes
 // and comments are allowed, and play no part in the tree.
 pub fn Tree.parse(text: Str) -> Tree fails ParseError {
+  claim terminates
+  claim never panics
+
   var input = newick.scanner(text)
   tree = read_tree(edit input)
   input.expect_end()
@@ -61,6 +64,9 @@ pub fn Tree.parse(text: Str) -> Tree fails ParseError {
 
 // Reads any number of trees in Newick, each ended by a semicolon.
 pub fn Tree.parse_all(text: Str) -> List<Tree> fails ParseError {
+  claim terminates
+  claim never panics
+
   var input = newick.scanner(text), trees = List<Tree>()
   while input.skip_to_token() is not none {
     decreases input.remaining()
@@ -85,6 +91,9 @@ fn read_tree(edit input: scan.Scanner) -> Tree {
 // Makes a tree from its groups, which may come in any order. A group that's repeated, or that has
 // fewer than two leaves or all of them, adds nothing.
 pub fn Tree.from_groups(leaves: [Text], groups: [List<Text>]) -> Tree fails InvalidTree {
+  claim terminates
+  claim never panics
+
   // Groups are refused as conflicting only if two overlap in part, which no tree's groups do.
   claim succeeds
     == (can_be_leaves(leaves) and are_among(groups, leaves) and not has_conflict(groups))
@@ -123,6 +132,8 @@ fn members_of(groups: [List<Text>], leaves: [Text]) -> List<Set<Size>> {
 // leaves are clusters 0 to n - 1, and the merge at position i makes cluster n + i. If the run
 // stopped early, the clusters that remain are the children of the root.
 pub fn Tree.from_merges(leaves: [Text], merges: [(Int, Int)]) -> Tree fails InvalidTree {
+  claim terminates
+  claim never panics
   claim succeeds == (can_be_leaves(leaves) and merging.are_valid(leaves.size, merges))
   claim if succeeds {
     result.has_just(leaves) and result.has_clusters(leaves, merges)
@@ -172,6 +183,8 @@ fn numbers_by_name(names: [Text]) -> Map<Text, Size> {
 // Returns the leaves of each group, in ascending order. A group comes before those inside it.
 // Single leaves and the whole tree aren't groups, since every tree has them.
 pub fn Tree.groups(self) -> List<List<Text>> {
+  claim terminates
+  claim never panics
   claim result.size == @shape.groups.size
   claim every at, names in result { @lists(@shape.groups[at], names) }
 
@@ -191,10 +204,16 @@ fn Tree.names_in(self, group: Span) -> List<Text> {
 }
 
 // Returns how many groups there are, without listing their leaves.
-pub fn Tree.group_count(self) -> Size { @shape.groups.size }
+pub fn Tree.group_count(self) -> Size {
+  claim result == @groups().size
+
+  @shape.groups.size
+}
 
 // Returns the tree on those of its leaves that are named. It fails if none is.
 pub fn Tree.restricted_to(self, names: [Text]) -> Tree fails InvalidTree {
+  claim terminates
+  claim never panics
   claim succeeds == @leaves.any(leaf => names.has(leaf))
   claim if succeeds {
     result.leaves == @leaves.filter(leaf => names.has(leaf))
@@ -207,6 +226,8 @@ pub fn Tree.restricted_to(self, names: [Text]) -> Tree fails InvalidTree {
 
 // Returns the tree on those of its leaves that aren't named. It fails if all are.
 pub fn Tree.without(self, names: [Text]) -> Tree fails InvalidTree {
+  claim terminates
+  claim never panics
   claim succeeds == @leaves.any(leaf => not names.has(leaf))
   claim if succeeds {
     result.leaves == @leaves.filter(leaf => not names.has(leaf))
@@ -247,6 +268,8 @@ fn Tree.shape_on(self, names: [Text]) -> Shape {
 
 // Writes the tree in Newick. Equal trees give the same text.
 pub fn Tree.newick(self) -> Text {
+  claim terminates
+  claim never panics
   claim result == newick.text_of(@leaves, @shape, [])
 
   newick.write(@leaves, @shape)

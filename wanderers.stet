@@ -16,6 +16,8 @@ pub data Wanderer { name: Text, gain: Int }
 // Finds each leaf whose removal alone would let more groups agree. The gains don't add up, since
 // two leaves may stand in the way of the same group.
 pub fn wanderers(trees: [Tree], threshold: Threshold = :majority) -> Wanderers fails Problem {
+  claim terminates
+  claim never panics except ["deep recursion"]
   claim succeeds == (has_common_leaf(trees) and threshold.suits(trees.size))
   claim if succeeds {
     are_left_out(trees, result.left_out) and are_by_gain(result.leaves)
@@ -72,6 +74,8 @@ pub data Removal {
 // the number of leaves.
 pub fn best_removal(trees: [Tree], max_leaves: Size, threshold: Threshold = :majority) -> Removal
     fails Problem {
+  claim terminates
+  claim never panics except ["deep recursion"]
   claim succeeds == (has_common_leaf(trees) and threshold.suits(trees.size))
   claim if succeeds {
     are_left_out(trees, result.left_out) and is_ascending(result.leaves)

@@ -158,7 +158,7 @@ fn reduce(edit sets: LeafSets, shape: Shape) -> List<SetId> {
       invariant run.end <= group.end
       decreases group.end - run.end
 
-      child = runs[run.end]
+      child = run_from(runs, run.end)
       run = Run { end: child.end, set: sets.union(run.set, child.set) }
     }
 
@@ -167,6 +167,14 @@ fn reduce(edit sets: LeafSets, shape: Shape) -> List<SetId> {
   }
 
   found
+}
+
+// A run is never empty, so a walk from each to the next ends.
+fn run_from(runs: [Run], start: Size) -> Run {
+  require start < runs.size, runs[start].end > start
+  claim result.end > start
+
+  runs[start]
 }
 
 fn count_supports(groups: [List<SetId>]) -> Map<SetId, Int> {

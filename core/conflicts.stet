@@ -64,7 +64,7 @@ fn bridges_in(shape: Shape) -> List<Span> {
 
       decreases node
 
-      node = links.node_parents[node]
+      node = links.parent_of(node)
     }
 
     if node != root { bridges[position] = shape.groups[node - 1] }

@@ -17,9 +17,19 @@ pub fn Links.is_valid(self) -> Bool {
 // Adds an inner node, and returns its number.
 pub fn Links.add_node(edit self, parent: Size) -> Size {
   require parent < @node_parents.size
+  claim @node_parents.size == old @node_parents.size + 1
 
   @node_parents.push(parent)
   @node_parents.size - 1
+}
+
+// Returns the parent of an inner node other than the root. It's a lower number, so every climb
+// ends.
+pub fn Links.parent_of(self, node: Size) -> Size {
+  require node < @node_parents.size, @node_parents[node] < node
+  claim result < node
+
+  @node_parents[node]
 }
 
 // Returns how many leaves are under each inner node.

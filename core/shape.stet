@@ -65,7 +65,7 @@ pub fn Shape.of(links: Links) -> Shape {
 
       proof parent_is_above(links, leaf_parent, ancestor)
       unplaced.push(ancestor)
-      ancestor = links.node_parents[ancestor]
+      ancestor = links.parent_of(ancestor)
     }
 
     start = next_free[ancestor] else never
@@ -133,7 +133,7 @@ pub fn Shape.links(self) -> Links {
 
       decreases open_node
 
-      open_node = links.node_parents[open_node]
+      open_node = links.parent_of(open_node)
     }
   }
 
