@@ -29,8 +29,7 @@ import ./core/nesting
 import ./core/newick
 import ./core/removal
 import ./core/shape {
-  Shape, Span, group_is_proper, has_one_form, held_leaves_are_listed, matching_is_same_leaves,
-  same_leaves, support,
+  Shape, Span, group_is_proper, has_one_form, matching_is_same_leaves, same_leaves, support,
 }
 
 // Why a question about several trees has no answer.

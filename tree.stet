@@ -196,10 +196,6 @@ fn Tree.names_in(self, group: Span) -> List<Text> {
   claim @lists(group, result)
 
   numbers = @shape.leaves_in(group).sorted()
-  proof held_leaves_are_listed(@shape, group)
-  proof names_have_their_numbers(@leaves)
-  prove numbers.all_distinct(leaf => leaf)
-  prove every leaf: Size { numbers.has(leaf) == @shape.holds(group, leaf) }
   numbers.map(leaf => @leaves[leaf])
 }
 
@@ -252,8 +248,6 @@ fn Tree.shape_on(self, names: [Text]) -> Shape {
   proof if names.size == @leaves.size { all_leaves_keep_the_shape(self, names) }
   if names.size == @leaves.size { return @shape }
 
-  proof numbers_ascend(@leaves, names)
-  proof names_have_their_numbers(@leaves)
   var numbers = List<Size>()
   for number, leaf in @leaves {
     invariant numbers.size <= names.size

@@ -5,10 +5,7 @@
 
 part proofs/agreement, proofs/most_groups
 
-import ./shape {
-  Shape, Span, are_aligned, group_is_proper, groups_differ, matching_is_same_leaves, same_leaves,
-  support,
-}
+import ./shape { Shape, Span, are_aligned, group_is_proper, groups_differ, same_leaves, support }
 
 // What's left of a group on a list of leaves: for each, whether the group has it.
 pub spec data Mask { bits: List<Bool> }

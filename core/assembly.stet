@@ -10,7 +10,7 @@ import ./leaf_sets { SetId }
 import ./links { Links, is_under, root }
 import ./shape {
   Shape, are_aligned, group_is_proper, is_node, matching_groups_have_one_size,
-  matching_is_same_leaves, same_leaves_have_one_support, position_in, same_leaves, support,
+  matching_is_same_leaves, position_in, same_leaves, same_leaves_have_one_support, support,
 }
 
 // A shape, and the support of each of its groups.
@@ -116,8 +116,9 @@ fn narrow(edit links: Links, shape: Shape, nodes: [Size]) {
   var nearest: List<Size> = [root]
   for at, node in nodes {
     invariant nearest.size == at + 1 and are_nearest(nearest, shape, nodes)
+
+    // The groups so far have offered their nearest agreed ancestors as parents.
     invariant has_narrowed_nodes((old links).node_parents, links.node_parents, shape, nodes, at)
-    invariant links.leaf_parents == (old links).leaf_parents
 
     above = nearest[own.node_parents[at + 1]]
     proof parent_has_the_nearest(shape, own, nodes, nearest, at)
@@ -129,10 +130,8 @@ fn narrow(edit links: Links, shape: Shape, nodes: [Size]) {
     }
   }
 
-  spec node_parents = links.node_parents
   for leaf, parent in own.leaf_parents {
     invariant has_narrowed_leaves((old links).leaf_parents, links.leaf_parents, shape, nodes, leaf)
-    invariant links.node_parents == node_parents
 
     proof leaf_parent_has_the_nearest(shape, own, nodes, nearest, leaf)
     links.leaf_parents[leaf] = max(links.leaf_parents[leaf], nearest[parent])

@@ -2,14 +2,9 @@
 
 part proofs/census, proofs/sets
 
-import ./agreement {
-  Mask, agreed_on, all_masks, is_agreed, list_counts_the_agreed, mask_of, masks_are_equal,
-}
+import ./agreement { Mask, agreed_on, all_masks, is_agreed, list_counts_the_agreed, mask_of }
 import ./leaf_sets { Leaf, LeafSets, SetId, empty }
-import ./shape {
-  Shape, are_aligned, groups_differ, size_counts_the_leaves, held_leaves_are_listed,
-  matching_is_same_leaves, same_leaves, support,
-}
+import ./shape { Shape, are_aligned, groups_differ, same_leaves, size_counts_the_leaves, support }
 
 pub type Census {
   pub readonly shapes: [Shape],
@@ -155,6 +150,8 @@ fn reduce(edit sets: LeafSets, shape: Shape) -> List<SetId> {
     var run = Run { end: group.start, set: empty }
     while run.end < group.end {
       invariant sets.extends(before) and is_run(sets, run, shape.order, group.start)
+
+      // Groups never overlap in part, so no child runs past the end.
       invariant run.end <= group.end
       decreases group.end - run.end
 

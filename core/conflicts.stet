@@ -4,8 +4,7 @@ part proofs/conflicts
 
 import ./links { root }
 import ./shape {
-  Bounds, Shape, Span, group_is_proper, is_tied_ahead, matching_is_same_leaves, position_in,
-  same_leaves,
+  Bounds, Shape, Span, is_tied_ahead, matching_is_same_leaves, position_in, same_leaves,
 }
 
 // Returns how many groups of `shape` overlap a group of `rival`, where neither holds the other.
@@ -19,7 +18,6 @@ pub fn count(shape: Shape, rival: Shape) -> Int {
   lined_up = rival.select(shape.order)
   var positions = List<Size>.filled(lined_up.order.size, 0)
   for position, leaf in lined_up.order {
-    invariant positions.size == lined_up.order.size
     invariant every done in 0..position { positions[lined_up.order[done]] == done }
 
     positions[leaf] = position
@@ -50,7 +48,6 @@ fn bridges_in(shape: Shape) -> List<Span> {
   links = shape.links()
   var bridges = List.filled(shape.order.size + 1, Span { start: 0, end: shape.order.size })
   for position, leaf in shape.order {
-    invariant bridges.size == shape.order.size + 1
     invariant every at, bridge in bridges {
       if at < position { is_bridge(shape, at, bridge) } else { bridge == shape.span_of(root) }
     }

@@ -7,14 +7,14 @@
 
 part proofs/pairs, proofs/gains
 
-import ./agreement { agreed_on, all_but, all_masks, is_agreed, masks_are_equal }
+import ./agreement { agreed_on, all_but, all_masks, is_agreed }
 import ./census {
-  groups_are_their_leaves, picked_ids_count_the_agreed, sets_have_their_groups_masks, Census,
-  adding_a_leaf_adds_one, ids_are_distinct, ids_are_groups, sets_have_their_groups_size,
+  Census, adding_a_leaf_adds_one, groups_are_their_leaves, ids_are_distinct, ids_are_groups,
+  picked_ids_count_the_agreed, sets_have_their_groups_masks, sets_have_their_groups_size,
   sets_hold_their_groups,
 }
 import ./leaf_sets { SetId }
-import ./shape { Bounds, Shape, Span, are_aligned, position_in }
+import ./shape { Bounds, Shape, Span, are_aligned }
 
 // How many groups are agreed now, and how many more would be without each leaf.
 pub data Gains { agreed: Int, of_leaves: List<Int> }
@@ -62,8 +62,8 @@ pub fn measure(shapes: [Shape], needed: Size) -> Gains {
   Gains { agreed: census.count_agreed(needed), of_leaves: gains }
 }
 
-// Outlines each group. For each leaf, it also takes one from zero for each agreed group that would
-// dissolve without it.
+// Returns the outline of each group, and what each leaf's removal would lose: -1 for each agreed
+// group that would dissolve.
 fn survey(census: Census, needed: Size) -> (Map<SetId, Outline>, List<Int>) {
   claim are_outlines(census, result.0) and every set in census.supports.keys() { result.0.has(set) }
   claim are_losses(census, needed, result.0.keys(), result.1)
@@ -230,9 +230,8 @@ fn add_pairs(
   claim are_pairs(census, pairs) and every pair, _ in old pairs { pairs.has(pair) }
   claim has_pairs_with(census, pairs, set, others, are_smaller)
 
-  for at, other in others {
+  for other in others {
     invariant are_pairs(census, pairs) and every pair, _ in old pairs { pairs.has(pair) }
-    invariant has_pairs_with(census, pairs, set, others[..at], are_smaller)
 
     pair = if are_smaller {
       Pair { smaller: other, larger: set }

@@ -51,7 +51,6 @@ pub fn Links.node_sizes(self) -> List<Size> {
   // The sizes that have been added to their parents'.
   spec var added: List<Int> = sizes.map(_ => 0)
   for node in reverse 1..@node_parents.size {
-    invariant sizes.size == @node_parents.size and added.size == sizes.size
     invariant sizes[..node].sum() == @leaf_parents.size
     invariant every other, size in sizes {
       added[other] == if other < node { 0 } else { size }

@@ -18,6 +18,7 @@ pub fn link(leaf_count: Size, merges: [(Int, Int)]) -> Links fails BadMerge {
   // The last merge is node 1 and the first is the last node, so parents come before children.
   var parents = List.filled(leaf_count + merges.size, root)
   for at, (left, right) in merges {
+    // A cluster's parent is still the root just if no merge has used it.
     invariant are_valid(leaf_count, merges[..at]) and are_parents(parents, leaf_count, merges, at)
 
     is_available = left != right

@@ -2,10 +2,7 @@
 
 part proofs/nesting
 
-import ./links {
-  Links, ancestors_are_in_line, is_under, new_node_keeps_ancestors, root, root_is_above,
-  under_is_transitive,
-}
+import ./links { Links, ancestors_are_in_line, new_node_keeps_ancestors, root, under_is_transitive }
 
 // The position of a set that overlaps another, where neither holds the other.
 pub data Overlap { at: Size }
@@ -45,8 +42,6 @@ pub fn link(leaf_count: Size, sets: [Set<Size>]) -> Links fails Overlap {
     spec before = links
     node = links.add_node(parent)
     for leaf in set {
-      invariant links.leaf_parents.size == leaf_count
-        and links.node_parents == before.node_parents + [parent]
       invariant every other, was in before.leaf_parents {
         links.leaf_parents[other]
           == if set.has(other) and not _rest.has(other) { node } else { was }

@@ -102,9 +102,6 @@ pub fn write(names: [Text], shape: Shape, supports: [Int] = []) -> Text {
     spec before_leaf = out
     spec first_group = next_group
     while next_group < shape.groups.size and shape.groups[next_group].start == position {
-      invariant first_group <= next_group <= shape.groups.size
-        and are_open(shape, open_groups, next_group, position)
-      invariant every at in first_group..next_group { shape.groups[at].start == position }
       invariant out == before_leaf + repeated_byte('(', next_group - first_group)
 
       out.push('(')
@@ -130,7 +127,6 @@ pub fn write(names: [Text], shape: Shape, supports: [Int] = []) -> Text {
       _ = open_groups.pop()
     }
 
-    proof the_rest_stay_open(shape, open_groups, closed, position)
     proof no_group_ends(shape, supports, position + 1, 0, closed)
   }
 

@@ -3,8 +3,8 @@
 part proofs/removal
 
 import ./agreement {
-  agreed_on, all_but, all_masks, are_picked, few_groups_can_agree, have_same_groups,
-  same_groups_agree_alike, selecting_keeps_masks,
+  agreed_on, all_but, all_masks, few_groups_can_agree, have_same_groups, same_groups_agree_alike,
+  selecting_keeps_masks,
 }
 import ./census { Census }
 import ./gains
@@ -27,6 +27,8 @@ pub fn best(shapes: [Shape], needed: Size, max_leaves: Size) -> Best {
   proof removing_nothing_keeps_all(shapes, needed)
   for smaller in 0..max_leaves {
     invariant found.is_true(shapes, needed) and found.leaves.size <= smaller
+
+    // Every smaller set has been tried.
     invariant found.is_best(shapes, needed, smaller)
 
     count = smaller + 1
@@ -53,8 +55,6 @@ fn Best.try_sets(edit self, shapes: [Shape], needed: Size, count: Size, most_gro
   var chosen = List<Size>.filled_by(count - 1, leaf => leaf)
   proof nothing_comes_first(chosen, limit + 1)
   loop {
-    invariant @is_true(shapes, needed) and @improves_on(old self, count)
-    invariant chosen.size == count - 1 and is_choice(chosen, limit)
     invariant every set: Choice {
       if set.leaves.size == count and comes_before(set.leaves, chosen) {
         @is_as_good_as(shapes, needed, set)
@@ -91,7 +91,6 @@ fn Best.try_last_leaves(edit self, shapes: [Shape], needed: Size, chosen: [Size]
   measured = gains.measure(selected, needed)
   proof selecting_removes_the_chosen(shapes, needed, chosen, kept, selected)
   for at, gain in measured.of_leaves {
-    invariant @is_true(shapes, needed) and @improves_on(old self, chosen.size + 1)
     invariant every done in 0..at {
       agreed_without(shapes, needed, chosen + [kept[done]]) <= @agreed_after
     }

@@ -34,6 +34,7 @@ pub proof fn has_one_form(a: Shape, b: Shape) {
   claim (a == b) == (a.has_groups_of(b) and b.has_groups_of(a))
 
   if a.has_groups_of(b) and b.has_groups_of(a) {
+    // The groups match leaf for leaf, both ways round.
     groups_match(a, b)
     groups_match(b, a)
     same_groups_same_shape(a, b)
@@ -60,6 +61,7 @@ pub fn Shape.of(links: Links) -> Shape {
 
     var ancestor = leaf_parent
     while next_free[ancestor] is none {
+      // `unplaced` is the path from the leaf up to `ancestor`.
       invariant layout.is_climb(links, unplaced, leaf, ancestor)
       decreases ancestor
 
@@ -93,9 +95,7 @@ pub fn Shape.of(links: Links) -> Shape {
     next_free[leaf_parent] = start + 1
   }
 
-  spec unsorted = groups
   groups.sort_by_int(group => group.start)  // The sort is stable, so outer groups stay first.
-  proof sorting_keeps_outer_first(unsorted, groups)
   proof full_layout_is_a_shape(layout, links, order, groups)
   Shape { order, groups }
 }

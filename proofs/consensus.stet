@@ -18,12 +18,6 @@ proof fn restriction_keeps_names(tree: Tree, common: [Text], shape: Shape, names
   require tree.restricts_to(common, shape), can_be_group(common, names)
   claim tree.has_among(common, names)
     == any group in shape.groups { is_called(shape, group, common, names) }
-
-  prove every source in tree.shape.groups {
-    if every name in common { tree.holds(source, name) == names.has(name) } {
-      tree.survives(source, common)
-    }
-  }
 }
 
 proof fn support_goes_by_name(
@@ -38,7 +32,6 @@ proof fn support_goes_by_name(
   claim support(shapes, owner.leaves_in(group)) == support_among(trees, common, names)
 
   group_is_proper(owner, group)
-  prove can_be_group(common, names)
   prove every which, shape in shapes {
     shape.has_group(owner.leaves_in(group)) == trees[which].has_among(common, names)
   } by {
@@ -61,7 +54,6 @@ proof fn names_have_true_supports(trees: [Tree], shapes: [Shape], tree: Tree) {
       }
     }
   } by {
-    names_have_their_numbers(tree.leaves)
     support_goes_by_name(trees, tree.leaves, shapes, tree.shape, group, names)
   }
 }

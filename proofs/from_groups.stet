@@ -37,10 +37,6 @@ proof fn numbers_overlap_as_names_do(
   prove every leaf in in_a {
     a.has(leaves[leaf]) and in_b.has(leaf) == b.has(leaves[leaf])
   }
-
-  prove every name in a {
-    in_a.has(number_of(leaves, name)) and in_b.has(number_of(leaves, name)) == b.has(name)
-  }
 }
 
 proof fn nodes_are_the_groups(

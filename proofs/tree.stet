@@ -7,13 +7,6 @@ proof fn names_have_their_numbers(names: [Text]) {
   claim every number, name in names { number_of(names, name) == number }
 }
 
-proof fn numbers_ascend(leaves: [Text], names: [Text]) {
-  require is_ascending(leaves), is_ascending(names), every name in names { leaves.has(name) }
-  claim every at, name in names {
-    every before in 0..at { number_of(leaves, names[before]) < number_of(leaves, name) }
-  }
-}
-
 proof fn all_leaves_keep_the_shape(tree: Tree, names: [Text]) {
   require is_ascending(names), every name in names { tree.leaves.has(name) }
   require names.size == tree.leaves.size
@@ -21,8 +14,6 @@ proof fn all_leaves_keep_the_shape(tree: Tree, names: [Text]) {
 
   pigeonhole(names, name => name, tree.leaves)
   same_members_sorted(names, tree.leaves, (a, b) => a < b)
-  names_have_their_numbers(names)
-  prove every group in tree.shape.groups { tree.leaves_as(group, names, tree.shape, group) }
 }
 
 proof fn groups_match_by_name(a: Tree, b: Tree) {
@@ -37,10 +28,6 @@ proof fn groups_match_by_name(a: Tree, b: Tree) {
     }
   } by {
     matching_is_same_leaves(a.shape, ours, b.shape, theirs)
-    prove every leaf, name in a.leaves {
-      a.holds(ours, name) == a.shape.holds(ours, leaf)
-        and b.holds(theirs, name) == b.shape.holds(theirs, leaf)
-    }
   }
 }
 
@@ -64,7 +51,6 @@ proof fn sorting_keeps_the_nodes(
   require every at in 0..names.size { by_name.has(at) }
   claim tree.has_nodes_of(given, names)
 
-  names_have_their_numbers(tree.leaves)
   prove every at, name in names {
     number_of(tree.leaves, name) < names.size and by_name[number_of(tree.leaves, name)] == at
   }
@@ -92,9 +78,6 @@ proof fn root_is_no_group(tree: Tree, names: [Text], links: Links) {
 
   prove every group in tree.shape.groups { not tree.is_node(group, links, names, root) } by {
     group_is_proper(tree.shape, group)
-    prove every leaf, name in tree.leaves {
-      tree.holds(group, name) == tree.shape.holds(group, leaf)
-    }
   }
 }
 
@@ -106,13 +89,6 @@ proof fn nodes_are_the_clusters(tree: Tree, names: [Text], merges: [(Int, Int)],
   claim tree.has_clusters(names, merges)
 
   root_is_no_group(tree, names, links)
-  prove every node in 1..merges.size + 1 {
-    every group in tree.shape.groups {
-      if tree.is_node(group, links, names, node) {
-        tree.is_cluster(group, names, merges, names.size + merges.size - node)
-      }
-    }
-  }
 
   prove every at in 0..merges.size {
     if merging.is_group(names.size, merges, names.size + at) { links.is_group(merges.size - at) }

@@ -20,11 +20,6 @@ spec fn are_gainers(found: [Wanderer], names: [Text], gains_of: [Int], end: Int)
 proof fn one_name_is_filtered(names: [Text], at: Int, removed: [Text]) {
   require is_ascending(names), 0 <= at < names.size, removed == [names[at]]
   claim names.filter(name => not removed.has(name)) == names.without(at)
-
-  filter_all(names[..at], name => not removed.has(name))
-  filter_all(names[at + 1..], name => not removed.has(name))
-  filter_join(names[..at], names[at..], name => not removed.has(name))
-  filter_join(removed, names[at + 1..], name => not removed.has(name))
 }
 
 proof fn gains_go_by_name(trees: [Tree], common: [Text], shapes: [Shape], needed: Int) {
@@ -58,9 +53,7 @@ proof fn filtering_names_filters_numbers(common: [Text], removed: [Text], number
   claim common.filter(name => not removed.has(name)) == kept.map(leaf => common[leaf])
 
   (filtered, named) = (common.filter(name => not removed.has(name)), kept.map(leaf => common[leaf]))
-  prove is_ascending(filtered) and is_ascending(named)
   prove every name in filtered { named.has(name) } by { prove kept.has(number_of(common, name)) }
-  prove every name in named { filtered.has(name) }
   same_members_sorted(filtered, named, (a, b) => a < b)
 }
 
@@ -122,7 +115,6 @@ proof fn best_numbers_are_the_best_names(
   claim none_gains_more(found, trees, needed, common, max_leaves)
 
   gains_go_by_name(trees, common, shapes, needed)
-  names_have_their_numbers(common)
   removal_goes_by_name(trees, common, shapes, needed, found.leaves, best.leaves)
   prove every removed: List<Text> {
     if removed.size <= max_leaves {

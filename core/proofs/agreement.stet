@@ -5,8 +5,6 @@ part of agreement
 pub proof fn masks_are_equal(a: Mask, b: Mask) {
   require a.bits.size == b.bits.size
   claim (a == b) == every at in 0..a.bits.size { a.has(at) == b.has(at) }
-
-  if every at in 0..a.bits.size { a.has(at) == b.has(at) } { prove a.bits == b.bits }
 }
 
 // Any list that has each agreed group once will do to count them.
@@ -34,12 +32,6 @@ pub spec fn have_same_groups(a: [Mask], b: [Mask]) -> Bool {
 pub proof fn same_groups_agree_alike(a: [List<Mask>], b: [List<Mask>], needed: Int) {
   require a.size == b.size, every which in 0..a.size { have_same_groups(a[which], b[which]) }
   claim agreed_masks(a, needed).size == agreed_masks(b, needed).size
-
-  prove every mask: Mask { is_agreed(a, needed, mask) == is_agreed(b, needed, mask) } by {
-    if mask.is_group() {
-      prove every which in 0..a.size { a[which].has(mask) == b[which].has(mask) }
-    }
-  }
 
   list_counts_the_agreed(a, needed, agreed_masks(b, needed))
 }
@@ -70,8 +62,6 @@ pub proof fn selecting_keeps_masks(
         mask_of(selected, group, positions) == mask_of(whole, source, picked)
       }
     }
-  } by {
-    masks_are_equal(mask_of(selected, group, positions), mask_of(whole, source, picked))
   }
 
   prove every source in whole.groups {
@@ -89,13 +79,6 @@ proof fn full_masks_match(a: Shape, ours: Span, b: Shape, theirs: Span) {
   claim (full_mask(a, ours) == full_mask(b, theirs)) == a.matches(ours, b, theirs)
   claim (full_mask(a, ours) == full_mask(b, theirs))
     == same_leaves(a.leaves_in(ours), b.leaves_in(theirs))
-
-  matching_is_same_leaves(a, ours, b, theirs)
-  masks_are_equal(full_mask(a, ours), full_mask(b, theirs))
-  prove every leaf in 0..a.order.size {
-    full_mask(a, ours).has(leaf) == a.holds(ours, leaf)
-      and full_mask(b, theirs).has(leaf) == b.holds(theirs, leaf)
-  }
 }
 
 pub proof fn full_mask_has_the_support(shapes: [Shape], needed: Int, owner: Shape, group: Span) {
@@ -146,7 +129,6 @@ pub proof fn shape_counts_the_agreed(shapes: [Shape], needed: Int, tree: Shape) 
     every j in 0..i { masks[i] != masks[j] }
   } by {
     groups_differ(tree, j, i)
-    full_masks_match(tree, tree.groups[i], tree, tree.groups[j])
   }
 
   prove every at, mask in masks { is_agreed(trees, needed, mask) } by {
@@ -174,11 +156,4 @@ pub proof fn count_tells_a_group(mask: Mask) {
 
   held = range_list(0, mask.bits.size).filter(at => mask.has(at))
   prove held.size == mask.bits.count(bit => bit)
-  prove every at in 0..mask.bits.size { held.has(at) == mask.has(at) } by {
-    prove range_list(0, mask.bits.size)[at] == at
-  }
-
-  if held.size >= 2 {
-    prove held[0] < held[1] and mask.has(held[0]) and mask.has(held[1])
-  }
 }

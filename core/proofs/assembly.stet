@@ -33,13 +33,11 @@ proof fn node_is_its_group(
     }
   }
 
-  sets_hold_their_groups(census, which, at)
   prove every leaf in 0..tree.order.size {
     links.holds(node, leaf) == source.holds(source.groups[at], leaf)
   }
 
   group_is_proper(source, source.groups[at])
-  prove links.is_group(node)
   prove every group in tree.groups {
     if is_node(tree.order, group, links, node) {
       same_leaves(tree.leaves_in(group), leaves)
@@ -47,7 +45,6 @@ proof fn node_is_its_group(
     }
   } by {
     matching_is_same_leaves(tree, group, source, source.groups[at])
-    prove same_leaves(tree.leaves_in(group), leaves)
     support_is_true(census, agreed[node - 1], leaves)
     same_leaves_have_one_support(census.shapes, tree.leaves_in(group), leaves)
   }

@@ -57,7 +57,6 @@ proof fn bounds_reach_each_leaf(shape: Shape, bounds: [Bounds], links: Links, nu
     }
   } by {
     nodes_nest_as_spans_do(shape, links, links.leaf_parents[leaf], at + 1)
-    prove shape.span_of(at + 1) == group
     bounds_grow_upward(bounds, links, links.leaf_parents[leaf], at + 1)
   }
 }

@@ -70,8 +70,6 @@ pub proof fn sets_hold_their_groups(census: Census, which: Int, at: Int) {
   claim every leaf in 0..shape.order.size {
     census.has(census.groups[which][at], leaf) == shape.holds(shape.groups[at], leaf)
   }
-
-  held_leaves_are_listed(shape, shape.groups[at])
 }
 
 pub proof fn ids_match_as_groups_do(census: Census, first: Int, i: Int, second: Int, j: Int) {
@@ -83,7 +81,6 @@ pub proof fn ids_match_as_groups_do(census: Census, first: Int, i: Int, second: 
   claim (census.groups[first][i] == census.groups[second][j])
     == a.matches(a.groups[i], b, b.groups[j])
 
-  matching_is_same_leaves(a, a.groups[i], b, b.groups[j])
   leaf_sets.ids_compare_leaves(
     census.sets,
     census.groups[first][i],
@@ -97,8 +94,6 @@ pub proof fn ids_match_as_groups_do(census: Census, first: Int, i: Int, second: 
 pub proof fn majorities_meet(census: Census, a: SetId, b: SetId) {
   require census.support(a) + census.support(b) > census.shapes.size
   claim any sets in census.groups { sets.has(a) and sets.has(b) }
-
-  counts_overlap(census.groups, sets => sets.has(a), sets => sets.has(b))
 }
 
 pub proof fn ids_are_distinct(census: Census, which: Int) {
@@ -120,7 +115,6 @@ proof fn sharing_is_mutual(census: Census, first: Size, second: Size) {
     == census.shapes[second].count_groups_in(census.shapes[first])
 
   shared_ids_are_shared_groups(census, first, second)
-  shared_ids_are_shared_groups(census, second, first)
   ids_are_distinct(census, first)
   ids_are_distinct(census, second)
   (a, b) = (census.groups[first], census.groups[second])

@@ -38,18 +38,11 @@ proof fn lining_up_keeps_a_conflict(
   prove every leaf in 0..shape.order.size {
     rival.holds(theirs, leaf) == lined_up.holds(same, position_in(shape.order, leaf))
   }
-
-  prove every position, leaf in shape.order { shape.holds(group, leaf) == group.covers(position) }
 }
 
 proof fn lining_up_keeps_conflicts(shape: Shape, group: Span, rival: Shape, lined_up: Shape) {
   require rival.order.size == shape.order.size, lined_up.is_selection(rival, shape.order)
   claim shape.conflicts_with(group, rival) != fits_range(lined_up, group)
-
-  prove every theirs in rival.groups { rival.survives(theirs, shape.order) } by {
-    group_is_proper(rival, theirs)
-    prove every leaf in 0..shape.order.size { shape.order[position_in(shape.order, leaf)] == leaf }
-  }
 
   prove every theirs in rival.groups {
     every same in lined_up.groups {
@@ -75,6 +68,7 @@ proof fn fitting_range_is_unbroken(shape: Shape, range: Span, first: Int, middle
   if middle < range.start {
     prove is_tied_ahead(shape.order, shape.groups, first, middle)
   } else if middle >= range.end {
+    // It's tied to a leaf below the range, which is then between the two as well.
     prove is_tied_ahead(shape.order, shape.groups, middle, last)
     prove every lower in 0..range.start {
       not position_in(shape.order, first)
@@ -124,26 +118,6 @@ spec fn cuts(group: Span, start: Int, end: Int) -> Bool {
   (joins(group, start) and group.end < end) or (joins(group, end) and group.start > start)
 }
 
-proof fn unbroken_range_crosses_what_it_cuts(
-  shape: Shape,
-  range: Span,
-  bounds: Bounds,
-  group: Span,
-) {
-  require fills(shape, range, bounds),
-    bounds.low <= bounds.high < shape.order.size,
-    shape.groups.has(group)
-  claim crosses_range(shape, group, range) == cuts(group, bounds.low, bounds.high + 1)
-
-  prove every leaf in 0..shape.order.size {
-    range.covers(leaf) == (bounds.low <= position_in(shape.order, leaf) <= bounds.high)
-  }
-
-  prove shape.holds(group, shape.order[group.start])
-    and shape.holds(group, shape.order[group.end - 1])
-  prove range.covers(shape.order[bounds.low]) and range.covers(shape.order[bounds.high])
-}
-
 proof fn conflicts_show_in_the_line(shape: Shape, range: Span, positions: [Size], bounds: Bounds) {
   require are_bounds(shape, range, positions, bounds)
   claim bounds.low <= bounds.high < shape.order.size
@@ -163,17 +137,6 @@ proof fn conflicts_show_in_the_line(shape: Shape, range: Span, positions: [Size]
         leaf,
         shape.order[bounds.high],
       )
-    }
-
-    prove every position, leaf in shape.order { positions[leaf] == position }
-    prove fills(shape, range, bounds)
-  }
-
-  if fills(shape, range, bounds) {
-    prove every group in shape.groups {
-      crosses_range(shape, group, range) == cuts(group, bounds.low, bounds.high + 1)
-    } by {
-      unbroken_range_crosses_what_it_cuts(shape, range, bounds, group)
     }
   }
 }

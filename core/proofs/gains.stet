@@ -43,6 +43,7 @@ proof fn twins_are_a_pair(census: Census, a: SetId, b: SetId, leaf: Int) {
     census.adds(a, b, leaf) or census.adds(b, a, leaf)
   }
 
+  // Of three groups that differ only by one leaf, two are the same.
   groups_are_their_leaves(census, a, b)
   groups_are_their_leaves(census, a, twin(census, a, leaf))
   groups_are_their_leaves(census, b, twin(census, a, leaf))
@@ -70,9 +71,6 @@ proof fn twins_leave_one_remnant(census: Census, a: SetId, b: SetId, leaf: Int) 
 
   twins_are_a_pair(census, a, b, leaf)
   remnant_has_the_other_leaves(census, a, leaf)
-  remnant_has_the_other_leaves(census, b, leaf)
-  masks_are_equal(remnant(census, a, leaf), remnant(census, b, leaf))
-  prove (remnant(census, a, leaf) == remnant(census, b, leaf)) == census.differ_only_by(a, b, leaf)
 }
 
 proof fn groups_have_proper_sizes(census: Census, set: SetId) {
@@ -89,9 +87,6 @@ proof fn size_tells_what_dissolves(census: Census, set: SetId, leaf: Int) {
 
   bits = range_list(0, census.leaf_count()).map(other => census.has(set, other))
   prove bits.count(bit => bit) == census.size_of(set)
-  prove remnant(census, set, leaf).bits == bits.without(leaf)
-  prove remnant(census, set, leaf).bits.count(bit => bit)
-    == census.size_of(set) - Int(census.has(set, leaf))
   agreement.count_tells_a_group(remnant(census, set, leaf))
   groups_have_proper_sizes(census, set)
 }
@@ -121,8 +116,6 @@ proof fn remnant_pools_its_support(census: Census, needed: Int, set: SetId, leaf
     }
   }
 
-  prove trees.count(masks => masks.has(remnant(census, set, leaf)))
-    == census.groups.count(sets => sets.has(set) or sets.has(other))
   prove census.groups.count(sets => sets.has(set) or sets.has(other))
     == pooled_support(census, pair_with_twin(census, set, leaf))
 }
@@ -203,17 +196,11 @@ proof fn each_group_stays_goes_or_merges(census: Census, needed: Int, set: SetId
   twins_are_a_pair(census, set, other, leaf)
   groups_have_proper_sizes(census, other)
   if census.adds(set, other, leaf) { adding_a_leaf_adds_one(census, set, other, leaf) }
-  if census.adds(other, set, leaf) { adding_a_leaf_adds_one(census, other, set, leaf) }
-  if other == set {
-    prove pooled_support(census, pair_with_twin(census, set, leaf)) == census.support(set)
-  }
 }
 
 proof fn sum_of_one<T: Exact>(items: [T], at: Int, f: fn(T) -> Int) {
   require 0 <= at < items.size, every i, item in items { i == at or f(item) == 0 }
   claim items.sum(f) == f(items[at])
-
-  sum_differs_at(items, at, f, _ => 0)
 }
 
 // The share of a group, if it's in this pair and this leaf parts the two.
@@ -285,21 +272,10 @@ proof fn share_is_in_one_pair(
       Pair { smaller: set, larger: other }
     }
 
-    prove census.adds(pair.smaller, pair.larger, leaf) and is_pair(census, pair)
-    prove census.support(set) + census.support(other) >= needed
     prove pairs.has(pair) and pairs[pair] == leaf
     prove every entry in entries {
       if share_in(census, needed, entry, set, leaf) != 0 { entry.key == pair }
-    } by {
-      twins_are_a_pair(census, set, entry.key.smaller, leaf)
-      twins_are_a_pair(census, set, entry.key.larger, leaf)
     }
-
-    sum_of_one(
-      entries,
-      entries.find_where(entry => entry.key == pair) else 0,
-      entry => share_in(census, needed, entry, set, leaf),
-    )
   }
 }
 

@@ -211,13 +211,8 @@ proof fn placing_a_node_fits(layout: Layout, links: Links, node: Int) {
     ancestors_are_placed(layout, links, other, node)
   }
 
-  prove every other in 0..parents.size {
-    other == node or is_under(parents, node, other) == is_under(parents, parent, other)
-  }
-
   prove after.nests_nodes(links)
   prove after.nests_leaves(links)
-  prove after.orders_children(links)
 }
 
 proof fn placing_a_leaf_fits(layout: Layout, links: Links) {
@@ -230,7 +225,6 @@ proof fn placing_a_leaf_fits(layout: Layout, links: Links) {
   claim after.fits(links)
 
   parent = links.leaf_parents[leaf]
-  weight_is_not_negative(links.node_parents, layout.waiting, parent)
   prove every node in 0..layout.sizes.size {
     links.leaf_parents[leaf..].count_of(node)
       == links.leaf_parents[leaf + 1..].count_of(node) + Int(node == parent)
@@ -241,7 +235,6 @@ proof fn placing_a_leaf_fits(layout: Layout, links: Links) {
   prove after.has_room(links)
   prove after.nests_nodes(links)
   prove after.nests_leaves(links)
-  prove after.orders_children(links)
 }
 
 // Whether the code's lists say what the layout does.

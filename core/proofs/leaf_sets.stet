@@ -88,11 +88,6 @@ proof fn one_half_adds_the_leaf(sets: LeafSets, smaller: SetId, larger: SetId, a
     sets.has(a.holding(neighbor), leaf) == sets.has(smaller, leaf.doubled(1 - bit))
       and sets.has(b.holding(neighbor), leaf) == sets.has(larger, leaf.doubled(1 - bit))
   }
-
-  if sets.adds(smaller, larger, added) {
-    prove sets.adds(a.holding(added), b.holding(added), added.half())
-    prove a.holding(neighbor) == b.holding(neighbor)
-  }
 }
 
 // What each line of `extra_leaf` relies on.
@@ -128,8 +123,6 @@ proof fn halves_differ_by_the_leaf(sets: LeafSets, smaller: SetId, larger: SetId
     if a.odds == b.odds and sets.adds(a.evens, b.evens, leaf) {
       sets.adds(smaller, larger, leaf.doubled(0))
     }
-  } by {
-    one_half_adds_the_leaf(sets, smaller, larger, leaf.doubled(0))
   }
 
   claim every leaf: Leaf {
@@ -145,7 +138,6 @@ proof fn halves_have_smaller_leaves(sets: LeafSets, set: SetId) {
   require sets.knows(set), sets.has_only_sizes(set)
   claim sets.has_only_sizes(sets.halves(set).evens) and sets.has_only_sizes(sets.halves(set).odds)
 
-  halves_hold_the_leaves(sets, set)
   prove every leaf: Leaf {
     sets.has(sets.halves(set).evens, leaf) == sets.has(set, leaf.doubled(0))
   }

@@ -77,7 +77,6 @@ proof fn nodes_are_selected(
     }
   } by {
     links_hold_the_groups(whole, all)
-    prove links.holds(node, number) == all.holds(node, leaf)
   }
 
   prove every group in selected.groups { not is_node(selected.order, group, links, root) } by {

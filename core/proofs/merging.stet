@@ -64,6 +64,7 @@ proof fn node_has_its_cluster(
     parent_is_above(links, first, parents.size - merge.0)
   }
 
+  // The same goes for the other part.
   if merge.1 >= leaf_count and links.holds(parents.size - merge.1, leaf) {
     parent_is_above(links, first, parents.size - merge.1)
   }
@@ -80,7 +81,6 @@ proof fn parents_give_the_clusters(links: Links, parents: [Size], merges: [(Int,
 
   claim links.is_valid() and has_clusters(links, leaf_count, merges)
 
-  prove links.is_valid()
   prove every node in 1..merges.size + 1 {
     every leaf in 0..leaf_count {
       links.holds(node, leaf) == holds(leaf_count, merges, parents.size - node, leaf)

@@ -99,7 +99,6 @@ proof fn nested_masks_own_different_leaves(family: [Mask], inner: Mask, outer: M
   masks_are_equal(inner, outer)
   child = first_child(family, outer, family.size)
   if own_leaf(family, inner) == own_leaf(family, outer) {
-    prove inner.has(inner.lowest()) and not outer.minus(child).has(inner.lowest())
     prove child.has(inner.lowest()) and not child.has(own_leaf(family, inner))
     prove inner.starts(outer)
   }
@@ -109,16 +108,14 @@ proof fn hierarchies_are_small(family: [Mask], leaf_count: Int) {
   require is_hierarchy(family, leaf_count), family.all_distinct(mask => mask), leaf_count > 0
   claim family.size < leaf_count
 
-  prove every mask in family { 0 < own_leaf(family, mask) < leaf_count } by {
-    own_leaf_is_a_later_one(family, mask)
-  }
+  prove every mask in family { 0 < own_leaf(family, mask) < leaf_count }
 
   prove every i, a in family {
     every j in 0..i { own_leaf(family, a) != own_leaf(family, family[j]) }
   } by {
     b = family[j]
-    own_leaf_is_a_later_one(family, a)
-    own_leaf_is_a_later_one(family, b)
+
+    // Masks that are apart own different leaves anyway, and either may be the inner one.
     if a.is_inside(b) { nested_masks_own_different_leaves(family, a, b) }
     if b.is_inside(a) { nested_masks_own_different_leaves(family, b, a) }
   }
@@ -132,11 +129,6 @@ proof fn one_shapes_masks_fit(shape: Shape, leaves: [Int], ours: Span, theirs: S
   spec a = mask_of(shape, ours, leaves)
   spec b = mask_of(shape, theirs, leaves)
   claim a.is_inside(b) or b.is_inside(a) or a.is_apart_from(b)
-
-  prove ours.is_within(theirs)
-    or theirs.is_within(ours)
-    or ours.end <= theirs.start
-    or theirs.end <= ours.start
 }
 
 // Two majorities of the shapes have a shape in common.
@@ -174,9 +166,6 @@ pub proof fn few_groups_can_agree(shapes: [Shape], needed: Int, leaves: [Int]) {
   if agreed.size > 0 {
     whole = Mask { bits: leaves.map(_ => true) }
     prove every mask in agreed { mask.is_group() and mask.bits.size == leaves.size }
-    prove agreed[0].is_group() and whole.has(0) and whole.has(1)
-    prove every mask in agreed { mask.is_inside(whole) and mask != whole }
-    prove is_hierarchy(agreed + [whole], leaves.size)
     hierarchies_are_small(agreed + [whole], leaves.size)
   }
 }

@@ -27,10 +27,6 @@ proof fn starts_are_together(shape: Shape, position: Int, first: Int, next: Int)
   require next == shape.groups.size or shape.groups[next].start != position
   claim is_next(shape, next, position + 1)
   claim shape.groups.count(group => group.start == position) == next - first
-
-  prove shape.groups[..first].count(group => group.start == position) == 0
-  prove shape.groups[first..next].count(group => group.start == position) == next - first
-  prove shape.groups[next..].count(group => group.start == position) == 0
 }
 
 proof fn no_group_ends(shape: Shape, supports: [Int], end: Int, from: Int, to: Int) {
@@ -39,10 +35,4 @@ proof fn no_group_ends(shape: Shape, supports: [Int], end: Int, from: Int, to: I
   decreases to - from
 
   if from < to { no_group_ends(shape, supports, end, from + 1, to) }
-}
-
-proof fn the_rest_stay_open(shape: Shape, stack: [Size], end: Int, position: Int) {
-  require are_open(shape, stack, end, position)
-  require if stack.last() is some(top) { shape.groups[top].end != position + 1 }
-  claim every at in stack { shape.groups[at].end > position + 1 }
 }

@@ -45,7 +45,6 @@ proof fn a_group_outlines_its_set(census: Census, which: Int, at: Int, bounds: B
   claim Outline { size: group.size(), bounds }.describes(census, set)
   claim every leaf in 0..shape.order.size { census.has(set, leaf) == shape.holds(group, leaf) }
 
-  ids_are_groups(census)
   sets_hold_their_groups(census, which, at)
   sets_have_their_groups_size(census, which, at)
 }
@@ -96,14 +95,12 @@ proof fn smaller_follows_larger(census: Census, which: Int, inner: Int, outer: I
   claim inner == outer + 1 and shape.groups[inner].end <= shape.groups[outer].end
   claim shape.groups[inner].size() == shape.groups[outer].size() - 1
 
-  sets_hold_their_groups(census, which, inner)
   sets_hold_their_groups(census, which, outer)
   sets_have_their_groups_size(census, which, inner)
   sets_have_their_groups_size(census, which, outer)
   adding_a_leaf_adds_one(census, sets[inner], sets[outer], added)
   first = shape.order[shape.groups[inner].start]
   prove shape.holds(shape.groups[inner], first) and shape.holds(shape.groups[outer], first)
-  prove outer < inner and shape.groups[inner].is_within(shape.groups[outer])
   prove shape.groups[outer + 1].is_within(shape.groups[outer])
 }
 
@@ -209,8 +206,6 @@ proof fn pairs_share_an_end(census: Census, pair: Pair, smaller: Outline, larger
 
   prove every leaf in 0..census.leaf_count() {
     if census.adds(pair.smaller, pair.larger, leaf) { larger.size == smaller.size + 1 }
-  } by {
-    adding_a_leaf_adds_one(census, pair.smaller, pair.larger, leaf)
   }
 }
 
@@ -245,10 +240,5 @@ proof fn neighbors_have_each_pair(
     }
   } by {
     pairs_share_an_end(census, pair, outlines[pair.smaller], outlines[pair.larger])
-    if pair.larger == set {
-      prove lists_at(index, keys[0], pair.smaller) or lists_at(index, keys[1], pair.smaller)
-    } else {
-      prove lists_at(index, keys[2], pair.larger) or lists_at(index, keys[3], pair.larger)
-    }
   }
 }

@@ -90,12 +90,6 @@ proof fn parent_has_the_nearest(shape: Shape, own: Links, nodes: [Size], nearest
     nearest.size == at + 1
   require nodes.size == shape.groups.size
   claim is_nearest(nearest[own.node_parents[at + 1]], shape, nodes, shape.groups[at].start, at)
-
-  parent = own.node_parents[at + 1]
-  prove every other in 0..at {
-    shape.span_of(other + 1).covers(shape.groups[at].start)
-      == (other < parent and shape.groups[other].covers(shape.span_of(parent).start))
-  }
 }
 
 proof fn leaf_parent_has_the_nearest(

@@ -66,7 +66,6 @@ proof fn placing_a_node_lists(
     }
   }
 
-  prove placed.has_spans(after)
   if after.size > before.size {
     prove every other in 0..layout.sizes.size {
       every group in before {
@@ -74,13 +73,6 @@ proof fn placing_a_node_lists(
       }
     }
   }
-}
-
-proof fn sorting_keeps_outer_first(before: [Span], after: [Span]) {
-  require has_outer_first(before), every group in before { group.start < group.end }
-  require after.sorted((a, b) => a.start < b.start)
-  require keeps_ties(after, before, (a, b) => a.start < b.start)
-  claim are_nested_or_apart(after)
 }
 
 proof fn full_layout_has_each_leaf(layout: Layout, links: Links, order: [Size]) {
@@ -151,21 +143,11 @@ proof fn full_layout_is_a_shape(layout: Layout, links: Links, order: [Size], gro
     if links.is_group(node) { layout.is_placed(node) and 2 <= size < order.size }
   }
 
-  prove are_nodes_of(order, groups, links)
-
   prove every high in 0..order.size {
     every low in 0..high {
       if layout.positions[high] <= layout.positions[low] { is_tied_ahead(order, groups, high, low) }
     }
   } by {
     some_ancestor_came_first(layout, links, links.leaf_parents[high], high, low)
-    prove every above in 1..layout.sizes.size {
-      if links.holds(above, high)
-          and not links.holds(above, low)
-          and layout.lowest[above] < low
-          and links.holds(above, layout.lowest[above]) {
-        links.is_group(above)
-      }
-    }
   }
 }

@@ -32,8 +32,6 @@ proof fn removing_nothing_keeps_all(shapes: [Shape], needed: Int) {
     if set.leaves.size == 0 {
       agreed_without(shapes, needed, set.leaves) == agreed_on(shapes, needed, all)
     }
-  } by {
-    prove set.leaves == []
   }
 
   prove others(shapes[0].order.size, []) == all
@@ -80,7 +78,6 @@ proof fn selecting_removes_the_chosen(
     leaf_count = shapes[0].order.size
     (positions, picked) = (all_but(kept.size, at), kept.without(at))
     filtering_gives_the_others(picked, leaf_count, chosen + [leaf])
-    prove are_picked(picked, kept, positions)
     prove every which, shape in shapes {
       have_same_groups(all_masks(selected, positions)[which], all_masks(shapes, picked)[which])
     } by {
@@ -106,7 +103,6 @@ proof fn order_is_ignored(
   claim is_choice(sorted, shapes[0].order.size) and sorted.size == chosen.size + 1
   claim agreed_without(shapes, needed, sorted) == agreed_without(shapes, needed, chosen + [last])
 
-  permutation_distinct(sorted, chosen + [last], leaf => leaf)
   filtering_gives_the_others(
     others(shapes[0].order.size, sorted),
     shapes[0].order.size,
@@ -177,10 +173,7 @@ proof fn choices_are_spread(set: [Int], limit: Int) {
 
   decreases set.size
 
-  if set.size > 1 {
-    choices_are_spread(set[..set.size - 1], limit)
-    prove every at in 0..set.size - 1 { set[set.size - 2] - set[at] >= set.size - 2 - at }
-  }
+  if set.size > 1 { choices_are_spread(set[..set.size - 1], limit) }
 }
 
 proof fn nothing_comes_first(chosen: [Int], leaf_count: Int) {
@@ -199,17 +192,6 @@ proof fn set_is_not_skipped(tried: [Int], next: [Int], limit: Int, is_advanced: 
 
   choices_are_spread(set, limit + 1)
   prove every at in 0..tried.size { set[at] + tried.size - at <= limit }
-  if range_list(0, tried.size).find_where(at => set[at] != tried[at]) is some(first) {
-    prove every same in 0..first { set[same] == tried[same] } by {
-      prove range_list(0, tried.size)[same] == same
-    }
-
-    prove set[first] < tried[first]
-  } else {
-    prove every same in 0..tried.size { set[same] == tried[same] } by {
-      prove range_list(0, tried.size)[same] == same
-    }
-  }
 }
 
 proof fn no_set_is_skipped(tried: [Int], next: [Int], limit: Int, is_advanced: Bool) {

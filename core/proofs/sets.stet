@@ -69,7 +69,6 @@ pub proof fn groups_are_their_leaves(census: Census, a: SetId, b: SetId) {
   claim (a == b)
     == every leaf in 0..census.leaf_count() { census.has(a, leaf) == census.has(b, leaf) }
 
-  sets_hold_their_groups(census, census.owner(a), census.place(a))
   sets_hold_their_groups(census, census.owner(b), census.place(b))
   ids_match_as_groups_do(census, census.owner(a), census.place(a), census.owner(b), census.place(b))
 }
@@ -80,9 +79,6 @@ proof fn groups_have_only_own_leaves(census: Census, set: SetId) {
   claim every leaf: Leaf {
     if census.sets.has(set, leaf) { leaf.number < census.leaf_count() }
   }
-
-  shape = census.shapes[census.owner(set)]
-  prove census.sets.stands_for(set, shape.leaves_in(shape.groups[census.place(set)]))
 }
 
 proof fn only_own_leaves_are_added(census: Census, smaller: SetId, larger: SetId) {
@@ -100,10 +96,6 @@ proof fn only_own_leaves_are_added(census: Census, smaller: SetId, larger: SetId
 
   groups_have_only_own_leaves(census, smaller)
   groups_have_only_own_leaves(census, larger)
-  prove every leaf: Leaf {
-    census.sets.has(smaller, leaf) == census.has(smaller, leaf.number)
-      and census.sets.has(larger, leaf) == census.has(larger, leaf.number)
-  }
 }
 
 pub spec fn Census.are_leaves(self, leaves: [Int]) -> Bool {
@@ -123,9 +115,6 @@ pub proof fn sets_have_their_groups_masks(census: Census, leaves: [Int]) {
     every at, group in shape.groups {
       mask_of(shape, group, leaves) == census.mask(census.groups[which][at], leaves)
     }
-  } by {
-    sets_hold_their_groups(census, which, at)
-    masks_are_equal(mask_of(shape, group, leaves), census.mask(census.groups[which][at], leaves))
   }
 }
 
@@ -177,7 +166,6 @@ proof fn ids_count_the_agreed(census: Census, needed: Int, agreed: [SetId]) {
   } by {
     shape = census.shapes[census.owner(set)]
     group = shape.groups[census.place(set)]
-    prove census.mask(set, leaves) == trees[census.owner(set)][census.place(set)]
     agreement.full_mask_has_the_support(census.shapes, needed, shape, group)
     support_is_true(census, set, shape.leaves_in(group))
   }
@@ -186,10 +174,6 @@ proof fn ids_count_the_agreed(census: Census, needed: Int, agreed: [SetId]) {
     every j in 0..i { census.mask(a, leaves) != census.mask(agreed[j], leaves) }
   } by {
     groups_are_their_leaves(census, a, agreed[j])
-    prove every leaf in 0..leaves.size {
-      census.mask(a, leaves).has(leaf) == census.has(a, leaf)
-        and census.mask(agreed[j], leaves).has(leaf) == census.has(agreed[j], leaf)
-    }
   }
 
   picked_ids_count_the_agreed(census, needed, leaves, agreed)

@@ -2,23 +2,9 @@
 
 part of shape
 
-pub proof fn held_leaves_are_listed(shape: Shape, group: Span) {
-  require group.end <= shape.order.size
-  claim every leaf: Size { shape.leaves_in(group).has(leaf) == shape.holds(group, leaf) }
-
-  prove every leaf in 0..shape.order.size {
-    if shape.holds(group, leaf) {
-      shape.leaves_in(group)[position_in(shape.order, leaf) - group.start] == leaf
-    }
-  }
-}
-
 pub proof fn matching_is_same_leaves(a: Shape, ours: Span, b: Shape, theirs: Span) {
   require a.order.size == b.order.size, ours.end <= a.order.size, theirs.end <= b.order.size
   claim same_leaves(a.leaves_in(ours), b.leaves_in(theirs)) == a.matches(ours, b, theirs)
-
-  held_leaves_are_listed(a, ours)
-  held_leaves_are_listed(b, theirs)
 }
 
 spec fn Shape.is_matched_in(self, other: Shape) -> Bool {
@@ -35,8 +21,6 @@ proof fn groups_match(a: Shape, b: Shape) {
     every theirs in b.groups {
       if same_leaves(b.leaves_in(theirs), a.leaves_in(ours)) { a.matches(ours, b, theirs) }
     }
-  } by {
-    matching_is_same_leaves(a, ours, b, theirs)
   }
 }
 
@@ -75,7 +59,6 @@ proof fn same_groups_same_shape(a: Shape, b: Shape) {
   claim a == b
 
   same_groups_same_order(a, b, a.order.size)
-  prove a.order == b.order
   prove every ours in a.groups {
     every theirs in b.groups {
       if a.matches(ours, b, theirs) { ours == theirs }
@@ -111,7 +94,6 @@ pub proof fn matching_groups_have_one_size(a: Shape, ours: Span, b: Shape, their
   require a.matches(ours, b, theirs)
   claim ours.size() == theirs.size()
 
-  matching_is_same_leaves(a, ours, b, theirs)
   pigeonhole(a.leaves_in(ours), leaf => leaf, b.leaves_in(theirs))
   pigeonhole(b.leaves_in(theirs), leaf => leaf, a.leaves_in(ours))
 }
