@@ -42,15 +42,18 @@ test "several trees are read in order" {
   expect Tree.parse_all(" \n").is_empty()
 }
 
+// Returns the leaves of each child of the node that has these leaves.
+fn children_of(leaves: [Text], groups: [List<Text>]) -> List<List<Text>> {
+  parts: List<List<Text>> = leaves.map(leaf => [leaf])
+    + groups.filter(group => group.size < leaves.size and leaves.has(group[0]))
+  parts.filter(part => not parts.any(other => other.size > part.size and other.has(part[0])))
+}
+
 // Writes the children of each node in a random order.
 fn shuffled_newick(edit rng: random.Rng, leaves: [Text], groups: [List<Text>]) -> Text {
-  inside = groups.filter(group => group.size < leaves.size and leaves.has(group[0]))
-  var children = leaves.filter(leaf => not inside.any(group => group.has(leaf)))
-  for group in inside {
-    if not inside.any(other => other.size > group.size and other.has(group[0])) {
-      children.push(shuffled_newick(edit rng, group, inside))
-    }
-  }
+  var children = children_of(leaves, groups).map(child => {
+    if child is [name] { name } else { shuffled_newick(edit rng, child, groups) }
+  })
 
   rng.shuffle(edit children)
   "({children.join(",")})"
@@ -69,4 +72,76 @@ test "a tree reads back, whatever its leaves are called" (names: List<Text>, see
   leaves = Set.of(names.filter(name => not name.is_empty()) + ["x"]).keys()
   tree = model.random_tree(edit rng, leaves).real()
   expect Tree.parse(tree.newick()) == tree
+}
+
+test "a name with a space or a mark of Newick's is written in quotes, and reads back" {
+  mark = each("(", ")", "[", "]", ",", ":", ";", " ", "\t", "\r", "\n", "\u{a0}", "\u{feff}")
+  name: Text = each(mark, "{mark}a", "a{mark}", "a{mark}b")
+  tree = Tree.from_groups([name], [])
+  expect tree.newick() == "'{name}';" and Tree.parse(tree.newick()) == tree
+}
+
+// Typed in the styles of PHYLIP, IQ-TREE, BEAST and NHX. `stet test --thorough` also damages them.
+test "the output of the usual tools is read" {
+  text = each(
+    "((seal:12.00300, sea_lion:11.99700):7.52973,\n(bear:6.80041,Dog:19.2):0.84600,cat:47.1)[0.5];",
+    "(cat:0.47,(Dog:0.0000021,bear:0.068)95.2/100:0.008,(sea_lion:0.12,seal:0.12)100/100:0.07);\n",
+    "[&R] ((seal[&rate=1.2]:[&h=\{1,2}]1.0E-4,sea_lion:1.0)[&p=1.0]:2.0,(bear,Dog),cat);",
+    "(('Dog':0.1[&&NHX:S=dog],bear)'clade A':0.05[&&NHX:D=Y:B=100],(seal,'sea_lion'),cat)root;",
+  )
+
+  expect rewritten(text) == "((Dog,bear),cat,(sea_lion,seal));"
+}
+
+const awkward_names: List<Text> = [
+  "a", "A", "a_b", "a b", " a", "é", "😀", "1.5", "\"", "'", "it's", "[x]", "(a,b);", "a:1", "a\nb",
+]
+
+const inner_labels: List<Text> = ["95", "0.9/100", "a", "''", "'it''s (a,b):1;'"]
+const lengths: List<Text> = ["0", "12.5", "-.5", "+2.", "1e-3", "1.0E+4"]
+
+const gaps: List<Text> = [
+  "", "", "", " ", "\t", "\n", "\r\n", "[]", "[it's (é,b):1;\n]", " [x] [y] ",
+]
+
+fn one_of(edit rng: random.Rng, choices: [Text]) -> Text { choices[rng.below(choices.size)] }
+
+// Returns the tokens of a node, with children in a random order, and random labels, lengths,
+// needless quotes and nodes with one child.
+fn node_tokens(edit rng: random.Rng, leaves: [Text], groups: [List<Text>]) -> List<Text> {
+  var tokens = List<Text>()
+  if leaves is [name] and rng.chance(0.8) {
+    needs_quotes = name.chars.any(char => " \n()[]',:;".char_list().has(char))
+    tokens.push(if needs_quotes or rng.chance(0.3) { "'{name.replace("'", "''")}'" } else { name })
+  } else {
+    var children = if rng.chance(0.1) { [copy leaves] } else { children_of(leaves, groups) }
+    rng.shuffle(edit children)
+    for at, child in children {
+      tokens.push(if at == 0 { "(" } else { "," })
+      tokens += node_tokens(edit rng, child, groups)
+    }
+
+    tokens.push(")")
+    if rng.chance(0.3) { tokens.push(one_of(edit rng, inner_labels)) }
+  }
+
+  if rng.chance(0.3) { tokens += [":", one_of(edit rng, lengths)] }
+  tokens
+}
+
+// Returns a random tree, and its text in pieces. Each is a token with any spaces and comments after
+// it.
+fn written_tree(edit rng: random.Rng) -> (model.Plain, List<Text>) {
+  leaves = rng.sample(awkward_names, rng.between(1, 9))
+  plain = model.random_tree(edit rng, leaves)
+  tokens = node_tokens(edit rng, plain.leaves, plain.groups) + [";"]
+  (plain, tokens.map(token => token + one_of(edit rng, gaps)))
+}
+
+test "a text gives the trees that it describes, however it's spelled" (seed: u32) {
+  var rng = random.new(seed)
+  written = List.filled_by(rng.between(1, 4), _ => written_tree(edit rng))
+  texts = written.map(((_, pieces)) => pieces.join(""))
+  expect Tree.parse_all(texts.join("")) == written.map(((plain, _)) => plain.real())
+  expect Tree.parse(texts[0]) == written[0].0.real()
 }
