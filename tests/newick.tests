@@ -145,3 +145,7 @@ test "a text gives the trees that it describes, however it's spelled" (seed: u32
   expect Tree.parse_all(texts.join("")) == written.map(((plain, _)) => plain.real())
   expect Tree.parse(texts[0]) == written[0].0.real()
 }
+
+test "a refusal's offset counts a byte order mark, and its column doesn't" {
+  expect Tree.parse("\u{feff}(é,,b)") fails concord.ParseError { offset: 7, line: 1, column: 4, .. }
+}
