@@ -1,4 +1,4 @@
-import concord { Tree }
+import concord { ParseError, Tree }
 import random
 import ./model
 
@@ -147,5 +147,38 @@ test "a text gives the trees that it describes, however it's spelled" (seed: u32
 }
 
 test "a refusal's offset counts a byte order mark, and its column doesn't" {
-  expect Tree.parse("\u{feff}(é,,b)") fails concord.ParseError { offset: 7, line: 1, column: 4, .. }
+  expect Tree.parse("\u{feff}(é,,b)") fails ParseError { offset: 7, line: 1, column: 4, .. }
+}
+
+fn error_from<T>(read: fn() -> T fails ParseError) -> ParseError {
+  _ = read() catch e { return e }
+  panic("the text was accepted")
+}
+
+// Whether an error is just after `before`: by its bytes, and by the line and column that an editor
+// shows, where a byte order mark takes no room.
+fn is_after(error: ParseError, before: Str) -> Bool {
+  lines = before.trim_prefix("\u{feff}").split('\n').list()
+  error.offset == before.size
+    and error.line == lines.size
+    and error.column == lines[lines.size - 1].char_count() + 1
+}
+
+test "a refusal points to the fault, in the text that the caller gave" (seed: u32) {
+  var rng = random.new(seed)
+  start = one_of(edit rng, ["", "\u{feff}"]) + one_of(edit rng, gaps)
+  (_, pieces) = written_tree(edit rng)
+  for at in 0..=pieces.size {
+    // A stray bracket fits nowhere.
+    before = start + pieces[..at].join("")
+    text = "{before}]{pieces[at..].join("")}"
+    expect is_after(error_from(() => Tree.parse(text)), before)
+    expect is_after(error_from(() => Tree.parse_all(text)), before)
+  }
+
+  good = start + pieces.join("")
+  for (lead, fault) in [("", "(a,a);"), ("(a,", "'b);"), ("(a:", "b,c);"), ("(a,b", "")] {
+    expect is_after(error_from(() => Tree.parse(start + lead + fault)), start + lead)
+    expect is_after(error_from(() => Tree.parse_all(good + lead + fault)), good + lead)
+  }
 }
