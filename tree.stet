@@ -56,10 +56,11 @@ pub fn Tree.parse(text: Str) -> Tree fails ParseError {
   claim terminates
   claim never panics
 
-  var input = newick.scanner(text)
-  tree = read_tree(edit input)
-  input.expect_end()
-  tree
+  newick.scanning(text, input => {
+    tree = read_tree(edit input)
+    input.expect_end()
+    tree
+  })
 }
 
 // Reads any number of trees in Newick, each ended by a semicolon.
@@ -67,14 +68,16 @@ pub fn Tree.parse_all(text: Str) -> List<Tree> fails ParseError {
   claim terminates
   claim never panics
 
-  var input = newick.scanner(text), trees = List<Tree>()
-  while input.skip_to_token() is not none {
-    decreases input.remaining()
+  newick.scanning(text, input => {
+    var trees = List<Tree>()
+    while input.skip_to_token() is not none {
+      decreases input.remaining()
 
-    trees.push(read_tree(edit input))
-  }
+      trees.push(read_tree(edit input))
+    }
 
-  trees
+    trees
+  })
 }
 
 fn read_tree(edit input: scan.Scanner) -> Tree {

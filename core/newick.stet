@@ -9,9 +9,16 @@ import ./shape { Shape }
 // A tree as it was written. Its leaves are numbered in the order of their names here.
 pub data Written { names: List<Text>, links: Links }
 
-pub fn scanner(text: Str) -> scan.Scanner {
+// Calls `read` with a scanner on the text, after any byte order mark. An error's offset counts the
+// mark, since a caller looks it up in the whole text. Its column doesn't, since editors hide it.
+pub fn scanning<T>(text: Str, read: fn(edit scan.Scanner) -> T fails scan.ParseError) -> T {
   byte_order_mark = "\u{feff}"
-  scan.new(text.trim_prefix(byte_order_mark), scan.Comments { open: "[", close: "]" })
+  var input = scan.new(text, scan.Comments { open: "[", close: "]" })
+  _ = input.eat(byte_order_mark)
+  read(edit input) catch error {
+    shown = text.first_bytes(error.offset).trim_prefix(byte_order_mark)
+    fail scan.ParseError { ..error, column: scan.position(shown, shown.size).column }
+  }
 }
 
 // Reads one tree, and the semicolon after it, which may be missing at the end of the text.
