@@ -40,6 +40,7 @@ pub fn compare(first: Tree, second: Tree) -> Comparison fails Problem {
   }
 
   claim succeeds == has_common_leaf([first, second])
+  claim if fails problem { problem.is_true_of_trees([first, second]) }
   claim if succeeds { are_left_out([first, second], result.left_out) }
 
   aligned = align([first, second])
@@ -75,6 +76,7 @@ pub fn rank(reference: Tree, trees: [Tree]) -> Ranking fails Problem {
   claim terminates
   claim never panics except ["deep recursion"]
   claim succeeds == has_common_leaf(trees + [reference])
+  claim if fails problem { problem.is_true_of_trees(trees + [reference]) }
   claim if succeeds { are_left_out(trees + [reference], result.left_out) }
   claim if succeeds and align(trees + [reference]) returns common {
     is_ranking(result.places, trees.size) and every place in result.places {
@@ -93,6 +95,7 @@ pub fn rank_by_agreement(trees: [Tree]) -> Ranking fails Problem {
   claim terminates
   claim never panics except ["deep recursion", Census.total_distances]
   claim succeeds == has_common_leaf(trees)
+  claim if fails problem { problem.is_true_of_trees(trees) }
   claim if succeeds { are_left_out(trees, result.left_out) }
   claim if succeeds and align(trees) returns common {
     is_ranking(result.places, trees.size) and every place in result.places {

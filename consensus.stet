@@ -42,6 +42,7 @@ pub fn consensus(trees: [Tree], threshold: Threshold = :majority) -> Consensus f
   claim terminates
   claim never panics except ["deep recursion"]
   claim succeeds == (has_common_leaf(trees) and threshold.suits(trees.size))
+  claim if fails problem { problem.is_true_of_threshold(trees, threshold) }
   claim if succeeds {
     are_common(trees, result.tree.leaves) and are_left_out(trees, result.left_out)
   }

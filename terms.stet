@@ -41,6 +41,34 @@ spec fn can_be_leaves(names: [Text]) -> Bool {
   names.size > 0 and not names.has("") and names.all_distinct(name => name)
 }
 
+// Whether a refusal names something that really is wrong with these leaves.
+spec fn InvalidTree.is_true_of_leaves(self, names: [Text]) -> Bool {
+  match self {
+    :no_leaves => names.size == 0
+    :empty_name => names.has("")
+    :repeated_leaf(name) => any a in 0..names.size {
+      any b in 0..names.size { a != b and names[a] == name and names[b] == name }
+    }
+    else => false
+  }
+}
+
+spec fn InvalidTree.is_true_of_groups(self, leaves: [Text], groups: [List<Text>]) -> Bool {
+  match self {
+    :unknown_leaf(name) => not leaves.has(name) and any group in groups { group.has(name) }
+    :conflicting_group(at) => 0 <= at < groups.size
+      and any other in groups { conflict(groups[at], other) }
+    else => @is_true_of_leaves(leaves)
+  }
+}
+
+spec fn InvalidTree.is_true_of_merges(self, leaves: [Text], merges: [(Int, Int)]) -> Bool {
+  match self {
+    :bad_merge(at) => merging.is_first_bad(leaves.size, merges, at)
+    else => @is_true_of_leaves(leaves)
+  }
+}
+
 // Whether these are the tree's leaves, in any order.
 spec fn Tree.has_just(self, names: [Text]) -> Bool {
   (every name in names { @leaves.has(name) }) and every leaf in @leaves { names.has(leaf) }
@@ -95,6 +123,22 @@ spec fn is_common(trees: [Tree], name: Text) -> Bool {
 
 spec fn has_common_leaf(trees: [Tree]) -> Bool {
   trees.size > 0 and any name in trees[0].leaves { is_common(trees, name) }
+}
+
+// Whether a refusal names something that really is wrong with these trees.
+spec fn Problem.is_true_of_trees(self, trees: [Tree]) -> Bool {
+  match self {
+    :no_trees => trees.size == 0
+    :no_common_leaves => trees.size > 0 and not has_common_leaf(trees)
+    :bad_threshold(_) => false
+  }
+}
+
+spec fn Problem.is_true_of_threshold(self, trees: [Tree], threshold: Threshold) -> Bool {
+  match self {
+    :bad_threshold(count) => threshold == :at_least(count) and not threshold.suits(trees.size)
+    else => @is_true_of_trees(trees)
+  }
 }
 
 // Whether these are the leaves that all of the trees have, in ascending order.

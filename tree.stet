@@ -100,10 +100,7 @@ pub fn Tree.from_groups(leaves: [Text], groups: [List<Text>]) -> Tree fails Inva
   // Groups are refused as conflicting only if two overlap in part, which no tree's groups do.
   claim succeeds
     == (can_be_leaves(leaves) and are_among(groups, leaves) and not has_conflict(groups))
-  claim if fails :conflicting_group(at) and can_be_leaves(leaves) {
-    groups.get(at) is some(group) and groups.any(other => conflict(group, other))
-  }
-
+  claim if fails problem { problem.is_true_of_groups(leaves, groups) }
   claim if succeeds { result.has_just(leaves) and result.is_made_of(groups) }
 
   members = members_of(groups, leaves)
@@ -121,14 +118,28 @@ pub fn Tree.from_groups(leaves: [Text], groups: [List<Text>]) -> Tree fails Inva
 // Returns the leaves of each group, as their positions in `leaves`.
 fn members_of(groups: [List<Text>], leaves: [Text]) -> List<Set<Size>> {
   claim succeeds == are_among(groups, leaves)
-  claim never fails :conflicting_group(_)
+  claim if fails problem { problem.is_true_of_groups(leaves, groups) }
+  claim if succeeds { are_told_apart_by_name(leaves, groups, result) }
   claim if succeeds { result.all(set => set.all(leaf => leaf < leaves.size)) }
   claim if succeeds and can_be_leaves(leaves) { are_members(leaves, groups, result) }
 
   numbers = numbers_by_name(leaves)
-  groups.map(group => Set.of(group.map(name => {
-    numbers.get(name) else fail InvalidTree.unknown_leaf(name)
-  })))
+  groups.map(group => numbers_of(group, numbers))
+}
+
+fn numbers_of(names: [Text], numbers: Map<Text, Size>) -> Set<Size> {
+  claim succeeds == names.all(name => numbers.has(name))
+  claim if fails problem {
+    problem is :unknown_leaf(name) and names.has(name) and not numbers.has(name)
+  }
+
+  claim if succeeds {
+    (every name in names { result.has(numbers[name]) }) and every number in result {
+      any name in names { numbers[name] == number }
+    }
+  }
+
+  Set.of(names.map(name => { numbers.get(name) else fail InvalidTree.unknown_leaf(name) }))
 }
 
 // Makes a tree from the merges of a clustering run, numbered as in SciPy's linkage matrix: the
@@ -138,6 +149,7 @@ pub fn Tree.from_merges(leaves: [Text], merges: [(Int, Int)]) -> Tree fails Inva
   claim terminates
   claim never panics
   claim succeeds == (can_be_leaves(leaves) and merging.are_valid(leaves.size, merges))
+  claim if fails problem { problem.is_true_of_merges(leaves, merges) }
   claim if succeeds {
     result.has_just(leaves) and result.has_clusters(leaves, merges)
   }
@@ -153,7 +165,7 @@ pub fn Tree.from_merges(leaves: [Text], merges: [(Int, Int)]) -> Tree fails Inva
 fn Tree.from_links(names: [Text], take links: Links) -> Tree {
   proved require links.is_valid() and links.leaf_parents.size == names.size
   claim succeeds == can_be_leaves(names)
-  claim never fails :conflicting_group(_)
+  claim if fails problem { problem.is_true_of_leaves(names) }
   claim if succeeds { result.has_just(names) and result.has_nodes_of(links, names) }
 
   if names.is_empty() { fail InvalidTree.no_leaves }
@@ -214,6 +226,7 @@ pub fn Tree.restricted_to(self, names: [Text]) -> Tree fails InvalidTree {
   claim terminates
   claim never panics
   claim succeeds == @leaves.any(leaf => names.has(leaf))
+  claim if fails problem { problem is :no_leaves }
   claim if succeeds {
     result.leaves == @leaves.filter(leaf => names.has(leaf))
       and @restricts_to(result.leaves, result.shape)
@@ -228,6 +241,7 @@ pub fn Tree.without(self, names: [Text]) -> Tree fails InvalidTree {
   claim terminates
   claim never panics
   claim succeeds == @leaves.any(leaf => not names.has(leaf))
+  claim if fails problem { problem is :no_leaves }
   claim if succeeds {
     result.leaves == @leaves.filter(leaf => not names.has(leaf))
       and @restricts_to(result.leaves, result.shape)

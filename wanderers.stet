@@ -19,6 +19,7 @@ pub fn wanderers(trees: [Tree], threshold: Threshold = :majority) -> Wanderers f
   claim terminates
   claim never panics except ["deep recursion"]
   claim succeeds == (has_common_leaf(trees) and threshold.suits(trees.size))
+  claim if fails problem { problem.is_true_of_threshold(trees, threshold) }
   claim if succeeds {
     are_left_out(trees, result.left_out) and are_by_gain(result.leaves)
   }
@@ -77,6 +78,7 @@ pub fn best_removal(trees: [Tree], max_leaves: Size, threshold: Threshold = :maj
   claim terminates
   claim never panics except ["deep recursion"]
   claim succeeds == (has_common_leaf(trees) and threshold.suits(trees.size))
+  claim if fails problem { problem.is_true_of_threshold(trees, threshold) }
   claim if succeeds {
     are_left_out(trees, result.left_out) and is_ascending(result.leaves)
   }

@@ -11,6 +11,7 @@ pub data BadMerge { at: Size }
 pub fn link(leaf_count: Size, merges: [(Int, Int)]) -> Links fails BadMerge {
   proved require leaf_count <= 1 << 48
   claim succeeds == are_valid(leaf_count, merges)
+  claim if fails bad { is_first_bad(leaf_count, merges, bad.at) }
   claim if succeeds {
     result.is_valid() and has_clusters(result, leaf_count, merges)
   }
@@ -51,6 +52,12 @@ pub spec fn are_valid(leaf_count: Int, merges: [(Int, Int)]) -> Bool {
         not is_part(merges[earlier], merge.0) and not is_part(merges[earlier], merge.1)
       }
   }
+}
+
+pub spec fn is_first_bad(leaf_count: Int, merges: [(Int, Int)], at: Int) -> Bool {
+  0 <= at < merges.size
+    and are_valid(leaf_count, merges[..at])
+    and not are_valid(leaf_count, merges[..at + 1])
 }
 
 // Whether a leaf is in a cluster.

@@ -13,6 +13,17 @@ spec fn is_numbered(leaves: [Text], group: [Text], set: Set<Size>) -> Bool {
     and every leaf, name in leaves { set.has(leaf) == group.has(name) }
 }
 
+// Whether each number that's used is in just the sets whose groups have its name. Unlike
+// `are_members`, this holds even if a leaf is repeated.
+spec fn are_told_apart_by_name(leaves: [Text], groups: [List<Text>], members: [Set<Size>]) -> Bool {
+  members.size == groups.size and every set in members {
+    every leaf in set {
+      leaf < leaves.size
+        and every at, group in groups { members[at].has(leaf) == group.has(leaves[leaf]) }
+    }
+  }
+}
+
 proof fn members_conflict_as_groups_do(leaves: [Text], groups: [List<Text>], members: [Set<Size>]) {
   require are_members(leaves, groups, members)
   claim every i, a in groups {
