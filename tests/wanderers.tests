@@ -14,6 +14,14 @@ test "trees that agree have no wanderers" {
   expect concord.wanderers([tree, tree]).leaves.is_empty()
 }
 
+test "a majority is enough, unless another threshold is asked for" {
+  trees = Tree.parse_all("((((a,x),b),c),(d,e)); (((a,b),c),((d,x),e)); (a,b,c,d,e,x);")
+  expect concord.wanderers(trees).leaves == [Wanderer { name: "x", gain: 3 }]
+  expect concord.wanderers(trees, :unanimous).leaves.is_empty()
+  expect concord.best_removal(trees, 1).leaves == ["x"]
+  expect concord.best_removal(trees, 1, :unanimous).leaves.is_empty()
+}
+
 test "wanderers need trees and a threshold over half" {
   expect concord.wanderers([]) fails :no_trees
   expect concord.wanderers([Tree.parse("(a,b)")], :at_least(0)) fails :bad_threshold(0)
