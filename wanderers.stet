@@ -88,6 +88,7 @@ pub fn best_removal(trees: [Tree], max_leaves: Size, threshold: Threshold = :maj
     result.agreed == agreed_among(trees, needed, common.leaves)
       and result.gain == gain_without(trees, needed, common.leaves, result.leaves)
       and none_gains_more(result, trees, needed, common.leaves, max_leaves)
+      and is_first_of_its_size(result, trees, needed, common.leaves)
   }
 
   // Nobody is told to drop more leaves than they allowed, or one that isn't in every tree, or to
@@ -109,6 +110,7 @@ pub fn best_removal(trees: [Tree], max_leaves: Size, threshold: Threshold = :maj
   }
 
   proof best_numbers_are_the_best_names(trees, leaves, shapes, needed, max_leaves, best, found)
+  proof first_numbers_are_the_first_names(trees, leaves, shapes, needed, best, found)
   found
 }
 
@@ -133,6 +135,24 @@ spec fn none_gains_more(
       gain_without(trees, needed, common, removed)
         <= found.gain - Int(removed.size < found.leaves.size)
     }
+  }
+}
+
+// Whether each set of as many common leaves gains less, if it comes earlier by name.
+spec fn is_first_of_its_size(found: Removal, trees: [Tree], needed: Int, common: [Text]) -> Bool {
+  every removed: List<Text> {
+    if is_ascending(removed)
+        and (every name in removed { common.has(name) })
+        and is_earlier(removed, found.leaves) {
+      gain_without(trees, needed, common, removed) < found.gain
+    }
+  }
+}
+
+// Whether two lists have the same size, and `names` has the lower name where they first differ.
+spec fn is_earlier(names: [Text], other: [Text]) -> Bool {
+  names.size == other.size and any at, name in names {
+    name < other[at] and every same in 0..at { names[same] == other[same] }
   }
 }
 

@@ -18,7 +18,7 @@ pub fn best(shapes: [Shape], needed: Size, max_leaves: Size) -> Best {
   proved require are_aligned(shapes) and shapes.size < 2 * needed
   claim result.is_true(shapes, needed) and result.leaves.size <= max_leaves
   claim if result.leaves.is_empty() { result.agreed_after == result.agreed_before }
-  claim result.is_best(shapes, needed, max_leaves)
+  claim result.is_best(shapes, needed, max_leaves) and result.is_first(shapes, needed)
 
   leaf_count = shapes[0].order.size
   agreed_before = Census.of(shapes).count_agreed(needed)
@@ -29,7 +29,7 @@ pub fn best(shapes: [Shape], needed: Size, max_leaves: Size) -> Best {
     invariant found.is_true(shapes, needed) and found.leaves.size <= smaller
 
     // Every smaller set has been tried.
-    invariant found.is_best(shapes, needed, smaller)
+    invariant found.is_best(shapes, needed, smaller) and found.is_first(shapes, needed)
 
     count = smaller + 1
     most_groups = leaf_count - count - 2  // What a fully detailed tree on the other leaves has.
@@ -44,8 +44,8 @@ pub fn best(shapes: [Shape], needed: Size, max_leaves: Size) -> Best {
 // Tries each set of `count` leaves, but stops at one that leaves `most_groups` agreed.
 fn Best.try_sets(edit self, shapes: [Shape], needed: Size, count: Size, most_groups: Int) {
   proved require are_aligned(shapes) and needed > 0 and 0 < count <= shapes[0].order.size
-  proved require @is_true(shapes, needed)
-  claim @is_true(shapes, needed) and @improves_on(old self, count)
+  proved require @is_true(shapes, needed) and @is_first(shapes, needed)
+  claim @is_true(shapes, needed) and @is_first(shapes, needed) and @improves_on(old self, count)
   claim @agreed_after == most_groups or every set: Choice {
     if set.leaves.size == count { @is_as_good_as(shapes, needed, set) }
   }
@@ -55,7 +55,7 @@ fn Best.try_sets(edit self, shapes: [Shape], needed: Size, count: Size, most_gro
   var chosen = List<Size>.filled_by(count - 1, leaf => leaf)
   proof nothing_comes_first(chosen, limit + 1)
   loop {
-    invariant every set: Choice {
+    invariant @is_first(shapes, needed) and every set: Choice {
       if set.leaves.size == count and comes_before(set.leaves, chosen) {
         @is_as_good_as(shapes, needed, set)
       }
@@ -78,8 +78,10 @@ fn Best.try_sets(edit self, shapes: [Shape], needed: Size, count: Size, most_gro
 fn Best.try_last_leaves(edit self, shapes: [Shape], needed: Size, chosen: [Size]) {
   spec leaf_count = shapes[0].order.size
   proved require are_aligned(shapes) and needed > 0 and is_choice(chosen, leaf_count)
-  proved require @is_true(shapes, needed)
+  proved require @is_true(shapes, needed) and @is_first(shapes, needed)
+  proved require @has_tried_before(shapes, needed, chosen)
   claim @is_true(shapes, needed) and @improves_on(old self, chosen.size + 1)
+  claim @is_first(shapes, needed)
   claim every set: Choice {
     if extends(set.leaves, chosen) { @is_as_good_as(shapes, needed, set) }
   }
@@ -91,14 +93,17 @@ fn Best.try_last_leaves(edit self, shapes: [Shape], needed: Size, chosen: [Size]
   measured = gains.measure(selected, needed)
   proof selecting_removes_the_chosen(shapes, needed, chosen, kept, selected)
   for at, gain in measured.of_leaves {
+    invariant @is_first(shapes, needed) and @has_tried_before(shapes, needed, chosen)
     invariant every done in 0..at {
       agreed_without(shapes, needed, chosen + [kept[done]]) <= @agreed_after
     }
 
     if measured.agreed + gain > @agreed_after {
+      spec before = self
       @leaves = (chosen + [kept[at]]).sorted()
       @agreed_after = measured.agreed + gain
       proof order_is_ignored(shapes, needed, chosen, kept[at], @leaves)
+      proof a_better_set_is_first(shapes, needed, chosen, kept, at, before, self)
     }
   }
 
@@ -181,5 +186,23 @@ pub spec fn Best.is_best(self, shapes: [Shape], needed: Int, max_leaves: Int) ->
       agreed_without(shapes, needed, set.leaves)
         <= @agreed_after - Int(set.leaves.size < @leaves.size)
     }
+  }
+}
+
+// Whether each set of the same size that comes before this one does worse.
+pub spec fn Best.is_first(self, shapes: [Shape], needed: Int) -> Bool {
+  shapes.size > 0 and every set: Choice {
+    if is_choice(set.leaves, shapes[0].order.size)
+        and set.leaves.size == @leaves.size
+        and comes_before(set.leaves, @leaves) {
+      agreed_without(shapes, needed, set.leaves) < @agreed_after
+    }
+  }
+}
+
+// Whether a set is lower than the chosen leaves, where they first differ.
+pub spec fn comes_before(set: [Int], chosen: [Int]) -> Bool {
+  set.size >= chosen.size and any at, leaf in chosen {
+    set[at] < leaf and every same in 0..at { set[same] == chosen[same] }
   }
 }

@@ -127,3 +127,35 @@ proof fn best_numbers_are_the_best_names(
     removal_goes_by_name(trees, common, shapes, needed, removed, set.leaves)
   }
 }
+
+proof fn first_numbers_are_the_first_names(
+  trees: [Tree],
+  common: [Text],
+  shapes: [Shape],
+  needed: Int,
+  best: removal.Best,
+  found: Removal,
+) {
+  require are_restricted(trees, common, shapes),
+    is_ascending(common),
+    best.is_true(shapes, needed),
+    best.is_first(shapes, needed)
+  require found.leaves.size == best.leaves.size,
+    every at, leaf in best.leaves { found.leaves[at] == common[leaf] }
+  require found.gain == best.agreed_after - agreed_among(trees, needed, common)
+  claim is_first_of_its_size(found, trees, needed, common)
+
+  prove every removed: List<Text> {
+    if is_ascending(removed)
+        and (every name in removed { common.has(name) })
+        and is_earlier(removed, found.leaves) {
+      gain_without(trees, needed, common, removed) < found.gain
+    }
+  } by {
+    set = removal.Choice { leaves: numbers_in(common, removed) }
+    prove every at, leaf in set.leaves { 0 <= leaf < common.size and common[leaf] == removed[at] }
+    prove removal.is_choice(set.leaves, common.size)
+    prove removal.comes_before(set.leaves, best.leaves)
+    removal_goes_by_name(trees, common, shapes, needed, removed, set.leaves)
+  }
+}

@@ -134,10 +134,71 @@ proof fn each_extension_is_tried(
   }
 }
 
-// Whether a set is lower than the chosen leaves, where they first differ.
-spec fn comes_before(set: [Int], chosen: [Int]) -> Bool {
-  set.size >= chosen.size and any at, leaf in chosen {
-    set[at] < leaf and every same in 0..at { set[same] == chosen[same] }
+// Whether no set does better, of those that have one more leaf than `chosen` and come before it.
+spec fn Best.has_tried_before(self, shapes: [Shape], needed: Int, chosen: [Int]) -> Bool {
+  every set: Choice {
+    if set.leaves.size == chosen.size + 1 and comes_before(set.leaves, chosen) {
+      @is_as_good_as(shapes, needed, set)
+    }
+  }
+}
+
+// An added leaf goes at the end, or else takes the place of a higher one.
+proof fn adding_extends_or_comes_before(chosen: [Int], added: Int, set: [Int], limit: Int) {
+  require is_choice(chosen, limit), is_choice(set, limit), not chosen.has(added)
+  require (every leaf in set { leaf == added or chosen.has(leaf) }),
+    set.has(added),
+    every leaf in chosen { set.has(leaf) }
+  claim set == chosen + [added] or comes_before(set, chosen)
+
+  place = chosen.find_where(leaf => leaf > added) else chosen.size
+  inserted = chosen[..place] + [added] + chosen[place..]
+  prove is_choice(inserted, limit)
+  prove every at, leaf in chosen {
+    inserted[if at < place { at } else { at + 1 }] == leaf
+  }
+
+  prove inserted[place] == added
+  choices_are_their_members(set, inserted, limit)
+}
+
+// Sets are first met in ascending order, so one that beats all so far beats all before it.
+proof fn a_better_set_is_first(
+  shapes: [Shape],
+  needed: Int,
+  chosen: [Size],
+  kept: [Int],
+  at: Int,
+  before: Best,
+  after: Best,
+) {
+  require after.is_true(shapes, needed), after.agreed_after > before.agreed_after
+  require is_choice(chosen, shapes[0].order.size), before.has_tried_before(shapes, needed, chosen)
+  require kept == others(shapes[0].order.size, chosen), 0 <= at < kept.size
+  require after.leaves.size == chosen.size + 1, after.leaves.has(kept[at])
+  require (every leaf in after.leaves { leaf == kept[at] or chosen.has(leaf) }),
+    every leaf in chosen { after.leaves.has(leaf) }
+  require every done in 0..at {
+    agreed_without(shapes, needed, chosen + [kept[done]]) <= before.agreed_after
+  }
+
+  claim after.is_first(shapes, needed)
+
+  adding_extends_or_comes_before(chosen, kept[at], after.leaves, shapes[0].order.size)
+  prove not before.is_as_good_as(shapes, needed, Choice { leaves: after.leaves })
+  prove after.leaves == chosen + [kept[at]]
+  prove every set: Choice {
+    if is_choice(set.leaves, shapes[0].order.size)
+        and set.leaves.size == after.leaves.size
+        and comes_before(set.leaves, after.leaves) {
+      agreed_without(shapes, needed, set.leaves) <= before.agreed_after
+    }
+  } by {
+    if not comes_before(set.leaves, chosen) {
+      last = set.leaves[chosen.size]
+      prove extends(set.leaves, chosen) and last < kept[at]
+      prove set.leaves == chosen + [last] and kept.has(last)
+    }
   }
 }
 
