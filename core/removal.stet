@@ -55,12 +55,8 @@ fn Best.try_sets(edit self, shapes: [Shape], needed: Size, count: Size, most_gro
   var chosen = List<Size>.filled_by(count - 1, leaf => leaf)
   proof nothing_comes_first(chosen, limit + 1)
   loop {
-    invariant @is_first(shapes, needed) and every set: Choice {
-      if set.leaves.size == count and comes_before(set.leaves, chosen) {
-        @is_as_good_as(shapes, needed, set)
-      }
-    }
-
+    // Every set that starts with lower leaves has been tried.
+    invariant @is_first(shapes, needed) and @has_tried_before(shapes, needed, chosen)
     decreases choices_left(chosen, limit, chosen.size)
 
     @try_last_leaves(shapes, needed, chosen)

@@ -153,12 +153,6 @@ proof fn adding_extends_or_comes_before(chosen: [Int], added: Int, set: [Int], l
 
   place = chosen.find_where(leaf => leaf > added) else chosen.size
   inserted = chosen[..place] + [added] + chosen[place..]
-  prove is_choice(inserted, limit)
-  prove every at, leaf in chosen {
-    inserted[if at < place { at } else { at + 1 }] == leaf
-  }
-
-  prove inserted[place] == added
   choices_are_their_members(set, inserted, limit)
 }
 
@@ -185,7 +179,8 @@ proof fn a_better_set_is_first(
   claim after.is_first(shapes, needed)
 
   adding_extends_or_comes_before(chosen, kept[at], after.leaves, shapes[0].order.size)
-  prove not before.is_as_good_as(shapes, needed, Choice { leaves: after.leaves })
+
+  // If the new leaf weren't the last, the set would have been tried already.
   prove after.leaves == chosen + [kept[at]]
   prove every set: Choice {
     if is_choice(set.leaves, shapes[0].order.size)
@@ -196,7 +191,6 @@ proof fn a_better_set_is_first(
   } by {
     if not comes_before(set.leaves, chosen) {
       last = set.leaves[chosen.size]
-      prove extends(set.leaves, chosen) and last < kept[at]
       prove set.leaves == chosen + [last] and kept.has(last)
     }
   }
