@@ -5,6 +5,8 @@
 - **Which leaves are common when there are more than two trees?** Taken as those in every tree, so that all the counts of one call are about the same leaves. One small tree therefore narrows a whole ranking or consensus, and each answer names the leaves that were left out.
 - **Can half of the trees, or fewer, be "enough support"?** Taken as no. Two such groups can conflict, and picking one would be a guess.
 - **Are "additional groups" counted net?** Taken as yes. Removing a leaf can also dissolve a group that was agreed, and that counts against the removal.
+- **Must `best_removal` be exact, however long it takes?** Taken as yes. It only stops early once the remaining leaves are too few to do better, so a generous `max_leaves` can take minutes or far longer even on trees that agree, if they have nodes with many children. The alternative is a limit on its work, past which it fails or returns the best so far.
+- **How much should be read beyond plain Newick?** Taken as nothing. A length of `NaN` or `Inf`, a comment inside a comment, and a byte order mark between trees are refused, though each could be skipped. Double quotes are part of a name, so `("a,b",c)` has three leaves.
 
 ## Rules that must always hold
 1. The order of children never changes an answer.
@@ -21,6 +23,7 @@
 - A node with one child adds no group.
 - `restricted_to` and `without` ignore names that the tree lacks, so that one list serves for trees with different leaves.
 - The last tree in a text may lack its semicolon. A branch length that isn't a number is refused.
+- A text may start with a byte order mark. A `ParseError` counts it in its byte `offset`, but not in its `column`.
 - `from_groups` ignores a set that's repeated, or has fewer than two leaves or all of them. If a clustering run stopped early, `from_merges` hangs the remaining clusters from the root.
 - `rank` counts the reference among the trees, so an empty list gives an empty ranking.
 - Wanderers with equal gains are listed by name. Of removals with equal gains, the smallest wins, and then the first by name. If none gains anything, the removal is empty.
