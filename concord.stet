@@ -11,6 +11,7 @@ part tree
 part compare
 part consensus
 part wanderers
+part prune
 part terms
 part proofs/tree
 part proofs/from_groups
@@ -33,7 +34,11 @@ import ./core/shape {
 }
 
 // Why a question about several trees has no answer.
-pub type Problem = no_trees | no_common_leaves | bad_threshold(Int)
+pub type Problem =
+  | no_trees
+  | no_common_leaves
+  | bad_threshold(Int)
+  | bad_protected_leaf(Text)  // Only from `prune`.
 
 Problem is Shown {
   fn text(self) -> Text {
@@ -42,6 +47,7 @@ Problem is Shown {
       :no_common_leaves => "no leaf is in all of the trees"
       :bad_threshold(count) =>
         "a support of {count} has to be over half of the trees, and at most all"
+      :bad_protected_leaf(name) => "the protected leaf '{name}' isn't in all of the trees"
     }
   }
 }

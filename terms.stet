@@ -130,7 +130,7 @@ spec fn Problem.is_true_of_trees(self, trees: [Tree]) -> Bool {
   match self {
     :no_trees => trees.size == 0
     :no_common_leaves => trees.size > 0 and not has_common_leaf(trees)
-    :bad_threshold(_) => false
+    :bad_threshold(_) | :bad_protected_leaf(_) => false
   }
 }
 

@@ -9,4 +9,5 @@ test "each refusal says what was wrong" {
   expect "{Problem.no_trees}" == "there are no trees"
   expect "{Problem.no_common_leaves}" == "no leaf is in all of the trees"
   expect "{Problem.bad_threshold(1)}".starts_with("a support of 1 has to be over half")
+  expect "{Problem.bad_protected_leaf("q")}" == "the protected leaf 'q' isn't in all of the trees"
 }

@@ -1,0 +1,84 @@
+import concord { Step, Tree }
+
+const two_wanderers =
+  "(((((a,x),b),c),d),((((e,y),f),g),h)); ((((a,b),c),(d,x)),(((e,f),(g,y)),h));"
+
+const one_has_z = """
+  ((((a,x),b),c),(d,e)); ((((a,x),b),c),(d,e),z); (((a,b),c),((d,e),x)); ((((a,b),c),(d,e)),x);
+  """
+
+fn removal(leaves: [Text], gain: Int) -> Step { Step { leaves, gain } }
+
+test "the leaf that gains the most is removed first" {
+  found = concord.prune(Tree.parse_all(two_wanderers))
+  expect found.agreed_before == 3 and found.agreed_after == 6
+  expect found.steps == [removal(["x"], 2), removal(["y"], 1)]
+  expect found.consensus.newick() == "((((a,b)2,c)2,d)2,(((e,f)2,g)2,h)2);"
+  expect found.left_out.is_empty()
+}
+
+test "a pruning stops at its limit" {
+  trees = Tree.parse_all(two_wanderers)
+  one = concord.prune(trees, max_leaves: 1)
+  expect one.steps == [removal(["x"], 2)] and one.agreed_after == 5
+  expect one.consensus.newick() == "((((a,b)2,c)2,d)2,((e,f,g,y)2,h)2);"
+
+  zero = concord.prune(trees, max_leaves: 0)
+  expect zero.steps.is_empty() and zero.consensus == concord.consensus(trees)
+  expect zero.consensus.newick() == "((a,b,c,d,x)2,((e,f,g,y)2,h)2);"
+  expect concord.prune(trees, max_leaves: each(2, 1 << 40)) == concord.prune(trees)
+}
+
+test "a protected leaf stays" {
+  found = concord.prune(Tree.parse_all(two_wanderers), protected: ["x", each("x", "a")])
+  expect found.steps == [removal(["y"], 1)] and found.agreed_after == 4
+  expect found.consensus.newick() == "((a,b,c,d,x)2,(((e,f)2,g)2,h)2);"
+}
+
+test "a leaf that some tree lacks is left out, and doesn't count toward the limit" {
+  found = concord.prune(Tree.parse_all(one_has_z), :unanimous, max_leaves: each(none, 1))
+  expect found.agreed_before == 1 and found.agreed_after == 3
+  expect found.steps == [removal(["x"], 2)]
+  expect found.consensus.newick() == "(((a,b)4,c)4,(d,e)4);"
+  expect found.left_out == ["z"] and found.consensus.left_out == ["z"]
+}
+
+test "a pruning goes by the majority, unless another threshold is asked for" {
+  trees = Tree.parse_all("((((a,x),b),c),(d,e)); (((a,b),c),((d,x),e)); (a,b,c,d,e,x);")
+  expect concord.prune(trees).steps == [removal(["x"], 3)]
+  expect concord.prune(trees, :unanimous).steps.is_empty()
+}
+
+test "a protected name has to be in every tree" {
+  trees = Tree.parse_all(one_has_z)
+  expect concord.prune(trees, :unanimous, ["z"]) fails :bad_protected_leaf("z")
+  expect concord.prune(trees, :unanimous, ["q"]) fails :bad_protected_leaf("q")
+  expect concord.prune(trees, :unanimous, ["a", "z", "q"], 0) fails :bad_protected_leaf("z")
+}
+
+test "a pruning refuses what a consensus refuses, before it looks at the protected names" {
+  protected: List<Text> = each([], ["q"])
+  expect concord.prune(Tree.parse_all(one_has_z), :at_least(2), protected) fails :bad_threshold(2)
+  expect concord.prune([], :majority, protected) fails :no_trees
+  expect concord.prune(
+    Tree.parse_all("(a,b); (c,d);"),
+    :majority,
+    protected,
+  ) fails :no_common_leaves
+}
+
+test "trees that agree need no steps" {
+  tree = Tree.parse(each("a", "(a,b)", "(a,b,c,d)", "(((a,b),c),(d,e))"))
+  found = concord.prune([tree, tree])
+  expect found.steps.is_empty() and found.consensus.tree == tree
+}
+
+test "two leaves that swap places are missed, though the exact search finds them" {
+  trees = Tree.parse_all("((((a,x),b),c),(((d,y),e),f)); ((((a,y),b),c),(((d,x),e),f));")
+  found = concord.prune(trees)
+  expect found.steps.is_empty() and found.agreed_before == 0 and found.agreed_after == 0
+  expect found.consensus.newick() == "(a,b,c,d,e,f,x,y);"
+
+  best = concord.best_removal(trees, 2)
+  expect best.leaves == ["x", "y"] and best.gain == 4
+}
