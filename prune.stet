@@ -14,10 +14,15 @@ pub data Pruning {
 }
 
 // `leaves` are in ascending order, and `gain` is the net change in the number of agreed groups.
-pub data Step { leaves: List<Text>, gain: Int }
+pub data Step { action: Action, leaves: List<Text>, gain: Int }
+
+pub type Action = removed | put_back
 
 // Removes leaves for as long as that lets more groups agree, with at most `max_leaves` out at once.
-// Each step removes the leaf that gains the most.
+// Each step is the first of these that's possible:
+// 1. Remove the leaf that gains the most. Ties go to the first by name.
+// 2. Remove the agreed group that gains the most. Ties go to the smallest, then the first by name.
+// 3. Put back the first leaf, by name, whose return loses nothing.
 //
 // It never looks further ahead than one step, so it can miss a removal that `best_removal` finds.
 pub fn prune(
@@ -42,8 +47,12 @@ pub fn prune(
   }
 
   var kept = copy leaves, steps = List<Step>()
-  while pruner.leaf_removal(kept) is some(step) {
-    kept = names_without(kept, step.leaves)
+  while pruner.next_step(kept) is some(step) {
+    kept = match step.action {
+      :removed => names_without(kept, step.leaves)
+      :put_back => pruner.with_leaves(kept, step.leaves)
+    }
+
     steps.push(step)
   }
 
@@ -61,6 +70,10 @@ pub fn prune(
 // ascending order.
 type Pruner { trees: [Tree], needed: Size, common: [Text], protected: Set<Text>, max_leaves: Size }
 
+fn Pruner.next_step(self, kept: [Text]) -> Step? {
+  @leaf_removal(kept) else @group_removal(kept) else @leaf_return(kept)
+}
+
 // Returns the removal of the allowed leaf that gains the most, if any gains.
 fn Pruner.leaf_removal(self, kept: [Text]) -> Step? {
   if @room(kept) < 1 { return none }
@@ -68,11 +81,57 @@ fn Pruner.leaf_removal(self, kept: [Text]) -> Step? {
   measured = gains.measure(@shapes_on(kept), @needed)
   gainers = greatest_first(kept, measured.of_leaves)
   best = try gainers.first_where(leaf => not @protected.has(leaf.name))
-  Step { leaves: [best.name], gain: best.gain }
+  Step { action: :removed, leaves: [best.name], gain: best.gain }
+}
+
+// Returns the removal of the allowed agreed group that gains the most, if any gains.
+fn Pruner.group_removal(self, kept: [Text]) -> Step? {
+  tree = @consensus_on(kept, []).tree
+  agreed = tree.group_count()
+  var best = Step { action: :removed, leaves: [], gain: 0 }
+  for group in tree.shape.groups {
+    most_groups = kept.size - group.size() - 2  // What a fully detailed tree on the rest has.
+    if group.size() > @room(kept) or most_groups <= agreed { continue }
+
+    leaves = tree.names_in(group)
+    if leaves.any(leaf => @protected.has(leaf)) { continue }
+
+    gain = @count_agreed(names_without(kept, leaves)) - agreed
+    if best.is_beaten_by(leaves, gain) { best = Step { action: :removed, leaves, gain } }
+  }
+
+  if best.gain > 0 { best } else { none }
+}
+
+fn Step.is_beaten_by(self, leaves: [Text], gain: Int) -> Bool {
+  if gain != @gain { return gain > @gain }
+  if leaves.size != @leaves.size { return leaves.size < @leaves.size }
+  leaves < @leaves
+}
+
+// Returns the return of the first removed leaf that loses nothing, if there's one.
+fn Pruner.leaf_return(self, kept: [Text]) -> Step? {
+  agreed = @count_agreed(kept)
+  for name in names_without(@common, kept) {
+    gain = @count_agreed(@with_leaves(kept, [name])) - agreed
+    if gain >= 0 { return Step { action: :put_back, leaves: [name], gain } }
+  }
+
+  none
 }
 
 // Returns how many more leaves may be removed.
 fn Pruner.room(self, kept: [Text]) -> Int { @max_leaves - (@common.size - kept.size) }
+
+fn Pruner.with_leaves(self, kept: [Text], returned: [Text]) -> List<Text> {
+  named = Set.of(kept)
+  @common.filter(name => named.has(name) or returned.has(name))
+}
+
+fn Pruner.count_agreed(self, kept: [Text]) -> Size {
+  shapes = @shapes_on(kept)
+  Census.of(shapes).count_agreed(@needed)
+}
 
 fn Pruner.consensus_on(self, kept: [Text], left_out: [Text]) -> Consensus {
   assembled = assembly.assemble(@shapes_on(kept), @needed)

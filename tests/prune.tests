@@ -3,11 +3,17 @@ import concord { Step, Tree }
 const two_wanderers =
   "(((((a,x),b),c),d),((((e,y),f),g),h)); ((((a,b),c),(d,x)),(((e,f),(g,y)),h));"
 
+const wandering_pair = "((((((a,(x,y)),b),c),d),e),f); (((((a,b),c),d),e),(f,(x,y)));"
+
+const false_lead = "(((e,((b,d),g)),f),(c,a)); ((e,(b,f)),((c,(d,g)),a));"
+
 const one_has_z = """
   ((((a,x),b),c),(d,e)); ((((a,x),b),c),(d,e),z); (((a,b),c),((d,e),x)); ((((a,b),c),(d,e)),x);
   """
 
-fn removal(leaves: [Text], gain: Int) -> Step { Step { leaves, gain } }
+fn removal(leaves: [Text], gain: Int) -> Step { Step { action: :removed, leaves, gain } }
+
+fn put_back(leaf: Str, gain: Int) -> Step { Step { action: :put_back, leaves: [leaf], gain } }
 
 test "the leaf that gains the most is removed first" {
   found = concord.prune(Tree.parse_all(two_wanderers))
@@ -33,6 +39,26 @@ test "a protected leaf stays" {
   found = concord.prune(Tree.parse_all(two_wanderers), protected: ["x", each("x", "a")])
   expect found.steps == [removal(["y"], 1)] and found.agreed_after == 4
   expect found.consensus.newick() == "((a,b,c,d,x)2,(((e,f)2,g)2,h)2);"
+}
+
+test "leaves that wander together are removed together" {
+  found = concord.prune(Tree.parse_all(wandering_pair), max_leaves: each(none, 2))
+  expect found.agreed_before == 1 and found.agreed_after == 4
+  expect found.steps == [removal(["x", "y"], 3)]
+  expect found.consensus.newick() == "(((((a,b)2,c)2,d)2,e)2,f);"
+}
+
+test "a group stays whole if it's over the limit, or has a protected leaf" {
+  trees = Tree.parse_all(wandering_pair)
+  expect concord.prune(trees, max_leaves: 1).steps.is_empty()
+  expect concord.prune(trees, protected: [each("x", "y")]).steps.is_empty()
+}
+
+test "a leaf is put back once it's no longer in the way" {
+  found = concord.prune(Tree.parse_all(false_lead))
+  expect found.agreed_before == 0 and found.agreed_after == 2
+  expect found.steps == [removal(["b"], 1), removal(["d", "g"], 1), put_back("b", 0)]
+  expect found.consensus.newick() == "((a,c)2,(b,e,f)2);"
 }
 
 test "a leaf that some tree lacks is left out, and doesn't count toward the limit" {
