@@ -12,6 +12,7 @@ part compare
 part consensus
 part wanderers
 part prune
+part homes
 part terms
 part proofs/tree
 part proofs/from_groups

@@ -9,6 +9,8 @@ pub data Pruning {
   steps: List<Step>,
   // The consensus on the kept leaves.
   consensus: Consensus,
+  // The leaves that end up removed, in ascending order.
+  removed: List<RemovedLeaf>,
   // The leaves that some tree lacks, which aren't among the removed.
   left_out: List<Text>,
 }
@@ -17,6 +19,14 @@ pub data Pruning {
 pub data Step { action: Action, leaves: List<Text>, gain: Int }
 
 pub type Action = removed | put_back
+
+pub data RemovedLeaf {
+  name: Text,
+  // How many agreed groups would be lost, net, if this leaf alone came back.
+  cost: Int,
+  // From the home that's in the most trees, and then by name.
+  homes: List<Home>,
+}
 
 // Removes leaves for as long as that lets more groups agree, with at most `max_leaves` out at once.
 // Each step is the first of these that's possible:
@@ -57,10 +67,12 @@ pub fn prune(
   }
 
   after = pruner.consensus_on(kept, left_out)
+  agreed_after = after.tree.group_count()
   Pruning {
     agreed_before: Census.of(shapes).count_agreed(needed),
-    agreed_after: after.tree.group_count(),
+    agreed_after,
     steps,
+    removed: names_without(leaves, kept).map(name => pruner.report(kept, name, agreed_after)),
     consensus: after,
     left_out,
   }
@@ -118,6 +130,17 @@ fn Pruner.leaf_return(self, kept: [Text]) -> Step? {
   }
 
   none
+}
+
+// Returns a removed leaf's cost and homes. `agreed` is the number of agreed groups without it.
+fn Pruner.report(self, kept: [Text], name: Text, agreed: Size) -> RemovedLeaf {
+  leaves = @with_leaves(kept, [name])
+  shapes = @shapes_on(leaves)
+  RemovedLeaf {
+    name,
+    cost: agreed - Census.of(shapes).count_agreed(@needed),
+    homes: homes_of(name, leaves, shapes),
+  }
 }
 
 // Returns how many more leaves may be removed.

@@ -1,4 +1,4 @@
-import concord { Step, Tree }
+import concord { Home, RemovedLeaf, Step, Tree }
 
 const two_wanderers =
   "(((((a,x),b),c),d),((((e,y),f),g),h)); ((((a,b),c),(d,x)),(((e,f),(g,y)),h));"
@@ -15,11 +15,19 @@ fn removal(leaves: [Text], gain: Int) -> Step { Step { action: :removed, leaves,
 
 fn put_back(leaf: Str, gain: Int) -> Step { Step { action: :put_back, leaves: [leaf], gain } }
 
+// A leaf that has a different neighbor in each of two trees.
+fn torn(name: Str, cost: Int, first: Str, second: Str) -> RemovedLeaf {
+  RemovedLeaf { name, cost, homes: [home([first], 1), home([second], 1)] }
+}
+
+fn home(leaves: [Text], tree_count: Int) -> Home { Home { leaves, tree_count } }
+
 test "the leaf that gains the most is removed first" {
   found = concord.prune(Tree.parse_all(two_wanderers))
   expect found.agreed_before == 3 and found.agreed_after == 6
   expect found.steps == [removal(["x"], 2), removal(["y"], 1)]
   expect found.consensus.newick() == "((((a,b)2,c)2,d)2,(((e,f)2,g)2,h)2);"
+  expect found.removed == [torn("x", 2, "a", "d"), torn("y", 1, "e", "g")]
   expect found.left_out.is_empty()
 }
 
@@ -46,6 +54,7 @@ test "leaves that wander together are removed together" {
   expect found.agreed_before == 1 and found.agreed_after == 4
   expect found.steps == [removal(["x", "y"], 3)]
   expect found.consensus.newick() == "(((((a,b)2,c)2,d)2,e)2,f);"
+  expect found.removed == [torn("x", 4, "a", "f"), torn("y", 4, "a", "f")]
 }
 
 test "a group stays whole if it's over the limit, or has a protected leaf" {
@@ -59,6 +68,7 @@ test "a leaf is put back once it's no longer in the way" {
   expect found.agreed_before == 0 and found.agreed_after == 2
   expect found.steps == [removal(["b"], 1), removal(["d", "g"], 1), put_back("b", 0)]
   expect found.consensus.newick() == "((a,c)2,(b,e,f)2);"
+  expect found.removed == [torn("d", 2, "b", "c"), torn("g", 2, "b", "c")]
 }
 
 test "a leaf that some tree lacks is left out, and doesn't count toward the limit" {
@@ -67,6 +77,18 @@ test "a leaf that some tree lacks is left out, and doesn't count toward the limi
   expect found.steps == [removal(["x"], 2)]
   expect found.consensus.newick() == "(((a,b)4,c)4,(d,e)4);"
   expect found.left_out == ["z"] and found.consensus.left_out == ["z"]
+}
+
+test "homes go from the most trees, and a leaf in no group has all the kept leaves" {
+  found = concord.prune(Tree.parse_all(one_has_z), :unanimous)
+  homes = [home(["a"], 2), home(["a", "b", "c", "d", "e"], 1), home(["d", "e"], 1)]
+  expect found.removed == [RemovedLeaf { name: "x", cost: 2, homes }]
+}
+
+test "a home that begins another comes first, and otherwise size doesn't matter" {
+  trees = Tree.parse_all("((((a,b),c),(d,x)),e); (((((a,b),x),c),d),e); (((((a,x),b),c),d),e);")
+  [leaf] = concord.prune(trees, :unanimous).removed else panic("only x wanders")
+  expect leaf.homes == [home(["a"], 1), home(["a", "b"], 1), home(["d"], 1)]
 }
 
 test "a pruning goes by the majority, unless another threshold is asked for" {
