@@ -1,7 +1,7 @@
 // A slow, plain model, written from the spec's words, and random trees to try it on. Only `real`
 // calls the package.
 
-import concord { Tree, Unshared }
+import concord { Home, RemovedLeaf, Step, Tree, Unshared }
 import random
 
 // Leaves and groups are in ascending order, so that `==` compares them as sets.
@@ -80,6 +80,66 @@ fn subsets(leaves: [Text], max_size: Int) -> List<List<Text>> {
   sets
 }
 
+// Returns the steps of a pruning, and the leaves that end up removed.
+pub fn prune(
+  trees: [Plain],
+  needed: Int,
+  protected: [Text],
+  limit: Int?,
+) -> (List<Step>, List<RemovedLeaf>) {
+  var steps = List<Step>(), out = List<Text>()
+  loop {
+    kept = trees.map(tree => tree.without(out))
+    singles = kept[0].leaves.map(leaf => [leaf].list())
+    removals = [singles, agreed(kept, needed)].flat_map(sets => {
+      allowed = sets.filter(set => {
+        not set.any(leaf => protected.has(leaf))
+          and (limit is not some(most) or out.size + set.size <= most)
+      })
+
+      allowed
+        .map(leaves => Step { action: :removed, leaves, gain: gain(kept, needed, leaves) })
+        .filter(step => step.gain > 0)
+        .sorted_by(step => (-step.gain, step.leaves.size, step.leaves[..]))
+    })
+
+    returns = out
+      .map(leaf => Step {
+        action: :put_back,
+        leaves: [leaf],
+        gain: -cost(trees, needed, out, leaf),
+      })
+      .filter(step => step.gain >= 0)
+    possible = removals + returns
+    step = possible.first() else break
+    out = (out + step.leaves).filter(leaf => out.has(leaf) != step.leaves.has(leaf)).sorted()
+    steps.push(step)
+  }
+
+  removed = out.map(name => {
+    RemovedLeaf { name, cost: cost(trees, needed, out, name), homes: homes(trees, out, name) }
+  })
+
+  (steps, removed)
+}
+
+fn cost(trees: [Plain], needed: Int, out: [Text], leaf: Text) -> Int {
+  gain(trees.map(tree => tree.without(out.filter(other => other != leaf))), needed, [leaf])
+}
+
+fn homes(trees: [Plain], out: [Text], leaf: Text) -> List<Home> {
+  found = trees.map(tree => {
+    restricted = tree.without(out.filter(other => other != leaf))
+    holding = restricted.groups.filter(group => group.has(leaf))
+    smallest = holding.min_by(group => group.size) else restricted.leaves
+    smallest.filter(other => other != leaf)
+  })
+
+  Set.of(found)
+    .map(leaves => Home { leaves, tree_count: found.count(home => home == leaves) })
+    .sorted_by(home => (-home.tree_count, home.leaves[..]))
+}
+
 // Every tree that there is on these leaves.
 pub fn every_tree(leaves: [Text]) -> List<Plain> {
   var families: List<List<List<Text>>> = [[]]
@@ -148,4 +208,49 @@ pub fn rivals_on(
   }
 
   trees
+}
+
+// Variations on one tree, in which whole groups wander as well as leaves. The tree is deep, so that
+// a group can hide more groups than it holds. A few of the trees lack a leaf.
+pub fn rivals_with_packs(edit rng: random.Rng, leaves: [Text], count: Int) -> List<Plain> {
+  base = deep_tree(edit rng, leaves)
+  packs = base.groups.filter(group => group.size <= 3)
+  singles = rng.sample(leaves, min(leaves.size, rng.between(0, 3))).map(leaf => [leaf].list())
+  restless = rng.sample(packs, min(packs.size, 3)) + singles
+  var trees = List<Plain>()
+  for _ in 0..count {
+    var tree = base
+    for pack in restless {
+      if rng.chance(0.7) { tree = with_pack_moved(edit rng, tree, pack) }
+    }
+
+    if rng.chance(0.1) and rng.choice(leaves[1..]) is some(lost) { tree = tree.without([lost]) }
+    trees.push(tree)
+  }
+
+  trees
+}
+
+// A chain of small trees, of one to three leaves each.
+fn deep_tree(edit rng: random.Rng, leaves: [Text]) -> Plain {
+  var order = copy leaves, sets = List<List<Text>>(), start = 0
+  rng.shuffle(edit order)
+  while start < order.size {
+    end = min(start + if rng.chance(0.6) { 1 } else { rng.between(2, 3) }, order.size)
+    sets += random_tree(edit rng, order[start..end]).groups + [order[start..end], order[..end]]
+    start = end
+  }
+
+  plain(leaves, sets)
+}
+
+// Takes some leaves out, and puts them back as a group, next to a random group or leaf.
+fn with_pack_moved(edit rng: random.Rng, tree: Plain, pack: [Text]) -> Plain {
+  rest = tree.without(pack)
+  target = rng.choice(rest.groups + rest.leaves.map(other => [other])) else return tree
+  sets = rest.groups.map(group => {
+    if target.all(other => group.has(other)) { group + pack } else { group }
+  })
+
+  plain(tree.leaves, sets + [target, target + pack, pack] + random_tree(edit rng, pack).groups)
 }
