@@ -1,0 +1,69 @@
+// Prunes large trees whose wanderers are known, and prints how long each pruning takes.
+import concord { Tree }
+import random
+
+// Trees of `steady` leaves, and some more that wander in packs. A share of the nodes is `unsure`,
+// which means that each tree joins their three children in its own way.
+data Run { tree_count: Size, steady: Size, packs: Size, pack_size: Size = 1, unsure: F64 = 0.0 }
+
+fn main() {
+  // A pruning has to take a few seconds at most on trees of this size.
+  check(prune(Run { tree_count: 100, steady: 200, packs: 10 }) < 5s)
+  _ = prune(Run { tree_count: 100, steady: 200, packs: 10, unsure: 0.1 })
+  _ = prune(Run { tree_count: 100, steady: 200, packs: 10, pack_size: 2, unsure: 0.1 })
+  _ = prune(Run { tree_count: 1000, steady: 200, packs: 10, unsure: 0.1 })
+  _ = prune(Run { tree_count: 100, steady: 1000, packs: 50 })
+  _ = prune(Run { tree_count: 100, steady: 1000, packs: 50, unsure: 0.1 })
+}
+
+fn prune(run: Run) -> Duration {
+  trees = run.trees()
+  start = Clock.monotonic()
+  found = concord.prune(trees)
+  time = Clock.monotonic() - start
+  Console.print(
+    "{run}: {found.agreed_before} to {found.agreed_after} in {found.steps.size} steps, {time.ms()} ms"
+  )
+
+  out = found.removed.map(leaf => leaf.name)
+  check(found.consensus == concord.consensus(trees.map(tree => tree.without(out))))
+  check(found.agreed_after == found.agreed_before + found.steps.sum(step => step.gain))
+  check(found.removed.all(leaf => leaf.cost > 0))
+
+  // The last wanderer may stay, since alone it can be too weak to outvote a group.
+  if run.unsure == 0.0 {
+    check(found.agreed_after >= run.steady - 2 and out.all(name => name.starts_with("w")))
+  }
+
+  time
+}
+
+fn Run.trees(self) -> List<Tree> {
+  var rng = random.new(1)
+  List.filled_by(@tree_count, _ => Tree.parse(@newick(edit rng)) catch e { panic("{e}") })
+}
+
+// Every tree draws the same steady nodes, and its own place for each pack. Most nodes have the one
+// before as a child, which makes the tree deep enough for a pack to hide many groups.
+fn Run.newick(self, edit rng: random.Rng) -> Text {
+  var clusters = List<Text>.filled_by(@steady, leaf => "n{leaf}"), same = random.new(2)
+  for pack in 0..@packs {
+    leaves = List.filled_by(@pack_size, leaf => "w{pack}_{leaf}")
+    edit host = clusters[rng.below(clusters.size)]
+    host = "({host},({leaves.join(",")}))"
+  }
+
+  while clusters.size > 1 {
+    width = if clusters.size > 2 and same.chance(@unsure) { 3 } else { 2 }
+    if same.chance(0.05) { same.shuffle(edit clusters) }
+    var children = clusters.split_off(clusters.size - width)
+    rng.shuffle(edit children)
+    clusters.push("(({children[1..].join(",")}),{children[0]})")
+  }
+
+  clusters[0]
+}
+
+fn check(is_right: Bool) {
+  if not is_right { panic("that answer was wrong, or late") }
+}
