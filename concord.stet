@@ -14,10 +14,12 @@ part wanderers
 part prune
 part homes
 part terms
+part prune_terms
 part proofs/tree
 part proofs/from_groups
 part proofs/consensus
 part proofs/wanderers
+part proofs/prune
 
 import scan
 import ./core/agreement { Mask, agreed_masks, agreed_on, all_but, masks_of }

@@ -41,35 +41,49 @@ pub fn prune(
   protected: [Text] = [],
   max_leaves: Size? = none,
 ) -> Pruning fails Problem {
-  Aligned { leaves, left_out, shapes } = align(trees)
+  claim terminates
+  claim never panics except ["deep recursion"]
+  claim succeeds
+    == (has_common_leaf(trees)
+      and threshold.suits(trees.size)
+      and every name in protected { is_common(trees, name) })
+  claim if fails problem { problem.is_true_of_protected(trees, threshold, protected) }
+  claim if succeeds {
+    are_left_out(trees, result.left_out) and result.consensus.left_out == result.left_out
+  }
+
+  claim if succeeds and align(trees) returns common {
+    needed = threshold.trees_needed(trees.size)
+    pruner = Pruner { trees, needed, common: common.leaves, protected, max_leaves }
+    kept = result.consensus.tree.leaves
+    pruner.are_steps(result.steps)
+      and pruner.kept_after(result.steps) == kept
+      and result.agreed_before == agreed_among(trees, needed, common.leaves)
+      and result.agreed_after == agreed_among(trees, needed, kept)
+      and result.removed.map(leaf => leaf.name) == leaves_but(common.leaves, kept)
+      and every leaf in result.removed { pruner.is_report(kept, leaf) }
+  }
+
+  // No protected leaf is ever removed, and no more leaves end up out than were allowed.
+  claim if succeeds {
+    (every name in protected { result.consensus.tree.leaves.has(name) })
+      and (if max_leaves is some(limit) { result.removed.size <= limit })
+  }
+
+  Aligned { leaves, left_out, .. } = align(trees)
   needed = threshold.trees_needed(trees.size)
   common = Set.of(leaves)
   for name in protected {
     if not common.has(name) { fail Problem.bad_protected_leaf(name) }
   }
 
-  pruner = Pruner {
-    trees,
-    needed,
-    common: leaves,
-    protected: Set.of(protected),
-    max_leaves: max_leaves else leaves.size,
-  }
-
-  var kept = copy leaves, steps = List<Step>()
-  while pruner.next_step(kept) is some(step) {
-    kept = match step.action {
-      :removed => names_without(kept, step.leaves)
-      :put_back => pruner.with_leaves(kept, step.leaves)
-    }
-
-    steps.push(step)
-  }
-
+  pruner = Pruner { trees, needed, common: leaves, protected, max_leaves }
+  (steps, kept) = pruner.take_steps()
+  proof removing_takes_each_name(leaves, kept)
   after = pruner.consensus_on(kept, left_out)
   agreed_after = after.tree.group_count()
   Pruning {
-    agreed_before: Census.of(shapes).count_agreed(needed),
+    agreed_before: pruner.count_agreed(leaves),
     agreed_after,
     steps,
     removed: names_without(leaves, kept).map(name => pruner.report(kept, name, agreed_after)),
@@ -80,33 +94,75 @@ pub fn prune(
 
 // What stays the same through a pruning. Its methods take the leaves that are kept so far, in
 // ascending order.
-type Pruner { trees: [Tree], needed: Size, common: [Text], protected: Set<Text>, max_leaves: Size }
+type Pruner { trees: [Tree], needed: Size, common: [Text], protected: [Text], max_leaves: Size? }
+
+// Returns the steps, and the leaves that are kept at the end.
+fn Pruner.take_steps(self) -> (List<Step>, List<Text>) {
+  proved require @can_keep(@common) and @is_allowed(@common)
+  claim @are_steps(result.0) and result.1 == @kept_after(result.0)
+  claim @can_keep(result.1) and @is_allowed(result.1)
+
+  var kept = copy @common, steps = List<Step>()
+  while @next_step(kept) is some(step) {
+    invariant @can_keep(kept) and @is_allowed(kept)
+    invariant @are_steps(steps) and kept == @kept_after(steps)
+
+    // A removal makes more groups agree, and a return makes no fewer agree and keeps more leaves.
+    decreases (@common.size - @agreed(kept), @common.size - kept.size)
+
+    proof steps_make_progress(self, kept, step)
+    proof steps_go_on(self, steps, step)
+    kept = match step.action {
+      :removed => names_without(kept, step.leaves)
+      :put_back => @with_leaves(kept, step.leaves)
+    }
+
+    steps.push(step)
+  }
+
+  (steps, kept)
+}
 
 fn Pruner.next_step(self, kept: [Text]) -> Step? {
+  proved require @can_keep(kept)
+  claim if result is some(step) { @is_step(kept, step) }
+
   @leaf_removal(kept) else @group_removal(kept) else @leaf_return(kept)
 }
 
 // Returns the removal of the allowed leaf that gains the most, if any gains.
 fn Pruner.leaf_removal(self, kept: [Text]) -> Step? {
-  if @room(kept) < 1 { return none }
+  proved require @can_keep(kept)
+  claim if result is some(step) { @is_removal(kept, step) }
 
-  measured = gains.measure(@shapes_on(kept), @needed)
+  if not @has_room(kept, 1) { return none }
+
+  protected = Set.of(@protected)
+  shapes = @shapes_on(kept)
+  proof gains_go_by_name(@trees, kept, shapes, @needed)
+  measured = gains.measure(shapes, @needed)
   gainers = greatest_first(kept, measured.of_leaves)
-  best = try gainers.first_where(leaf => not @protected.has(leaf.name))
+  best = try gainers.first_where(leaf => not protected.has(leaf.name))
   Step { action: :removed, leaves: [best.name], gain: best.gain }
 }
 
 // Returns the removal of the allowed agreed group that gains the most, if any gains.
 fn Pruner.group_removal(self, kept: [Text]) -> Step? {
+  proved require @can_keep(kept)
+  claim if result is some(step) { @is_removal(kept, step) }
+
+  protected = Set.of(@protected)
   tree = @consensus_on(kept, []).tree
   agreed = tree.group_count()
   var best = Step { action: :removed, leaves: [], gain: 0 }
   for group in tree.shape.groups {
+    invariant best.gain >= 0 and if best.gain > 0 { @is_removal(kept, best) }
+
     most_groups = kept.size - group.size() - 2  // What a fully detailed tree on the rest has.
-    if group.size() > @room(kept) or most_groups <= agreed { continue }
+    if not @has_room(kept, group.size()) or most_groups <= agreed { continue }
 
     leaves = tree.names_in(group)
-    if leaves.any(leaf => @protected.has(leaf)) { continue }
+    if leaves.any(leaf => protected.has(leaf)) { continue }
 
     gain = @count_agreed(names_without(kept, leaves)) - agreed
     if best.is_beaten_by(leaves, gain) { best = Step { action: :removed, leaves, gain } }
@@ -123,6 +179,9 @@ fn Step.is_beaten_by(self, leaves: [Text], gain: Int) -> Bool {
 
 // Returns the return of the first removed leaf that loses nothing, if there's one.
 fn Pruner.leaf_return(self, kept: [Text]) -> Step? {
+  proved require @can_keep(kept)
+  claim if result is some(step) { @is_return(kept, step) }
+
   agreed = @count_agreed(kept)
   for name in names_without(@common, kept) {
     gain = @count_agreed(@with_leaves(kept, [name])) - agreed
@@ -134,40 +193,62 @@ fn Pruner.leaf_return(self, kept: [Text]) -> Step? {
 
 // Returns a removed leaf's cost and homes. `agreed` is the number of agreed groups without it.
 fn Pruner.report(self, kept: [Text], name: Text, agreed: Size) -> RemovedLeaf {
+  proved require @can_keep(kept) and agreed == @agreed(kept)
+  proved require @common.has(name) and not kept.has(name)
+  claim result.name == name and @is_report(kept, result)
+
   leaves = @with_leaves(kept, [name])
-  shapes = @shapes_on(leaves)
   RemovedLeaf {
     name,
-    cost: agreed - Census.of(shapes).count_agreed(@needed),
-    homes: homes_of(name, leaves, shapes),
+    cost: agreed - @count_agreed(leaves),
+    homes: homes_of(name, leaves, @shapes_on(leaves)),
   }
 }
 
-// Returns how many more leaves may be removed.
-fn Pruner.room(self, kept: [Text]) -> Int { @max_leaves - (@common.size - kept.size) }
+// Whether the limit lets this many more leaves be removed.
+fn Pruner.has_room(self, kept: [Text], count: Size) -> Bool {
+  @max_leaves is not some(limit) or @common.size - kept.size + count <= limit
+}
 
 fn Pruner.with_leaves(self, kept: [Text], returned: [Text]) -> List<Text> {
+  claim result == @leaves_with(kept, returned)
+
   named = Set.of(kept)
   @common.filter(name => named.has(name) or returned.has(name))
 }
 
 fn Pruner.count_agreed(self, kept: [Text]) -> Size {
+  proved require @can_count(kept)
+  claim result == @agreed(kept)
+
   shapes = @shapes_on(kept)
+  proof gains_go_by_name(@trees, kept, shapes, @needed)
   Census.of(shapes).count_agreed(@needed)
 }
 
 fn Pruner.consensus_on(self, kept: [Text], left_out: [Text]) -> Consensus {
-  assembled = assembly.assemble(@shapes_on(kept), @needed)
-  Consensus {
-    tree: Tree { leaves: kept, shape: assembled.shape },
-    left_out,
-    supports: assembled.supports,
-  }
+  proved require @can_keep(kept)
+  claim result.tree.leaves == kept and result.left_out == left_out
+  claim result.tree.shape.groups.size == @agreed(kept)
+
+  shapes = @shapes_on(kept)
+  assembled = assembly.assemble(shapes, @needed)
+  tree = Tree { leaves: kept, shape: assembled.shape }
+  proof agreement.shape_counts_the_agreed(shapes, @needed, tree.shape)
+  proof gains_go_by_name(@trees, kept, shapes, @needed)
+  Consensus { tree, left_out, supports: assembled.supports }
 }
 
-fn Pruner.shapes_on(self, kept: [Text]) -> List<Shape> { @trees.map(tree => tree.shape_on(kept)) }
+fn Pruner.shapes_on(self, kept: [Text]) -> List<Shape> {
+  proved require @can_count(kept)
+  claim are_restricted(@trees, kept, result)
+
+  @trees.map(tree => tree.shape_on(kept))
+}
 
 fn names_without(names: [Text], removed: [Text]) -> List<Text> {
+  claim result == leaves_but(names, removed)
+
   named = Set.of(removed)
   names.filter(name => not named.has(name))
 }

@@ -141,6 +141,18 @@ spec fn Problem.is_true_of_threshold(self, trees: [Tree], threshold: Threshold) 
   }
 }
 
+spec fn Problem.is_true_of_protected(
+  self,
+  trees: [Tree],
+  threshold: Threshold,
+  protected: [Text],
+) -> Bool {
+  match self {
+    :bad_protected_leaf(name) => protected.has(name) and not is_common(trees, name)
+    else => @is_true_of_threshold(trees, threshold)
+  }
+}
+
 // Whether these are the leaves that all of the trees have, in ascending order.
 spec fn are_common(trees: [Tree], names: [Text]) -> Bool {
   is_ascending(names) and every name: Text { names.has(name) == is_common(trees, name) }

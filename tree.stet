@@ -208,7 +208,7 @@ pub fn Tree.groups(self) -> List<List<Text>> {
 
 fn Tree.names_in(self, group: Span) -> List<Text> {
   require group.end <= @shape.order.size
-  claim @lists(group, result)
+  claim @lists(group, result) and result.size == group.size()
 
   numbers = @shape.leaves_in(group).sorted()
   numbers.map(leaf => @leaves[leaf])

@@ -123,49 +123,58 @@ proof fn hierarchies_are_small(family: [Mask], leaf_count: Int) {
   pigeonhole_in_range(family, mask => own_leaf(family, mask), 1, leaf_count)
 }
 
-proof fn one_shapes_masks_fit(shape: Shape, leaves: [Int], ours: Span, theirs: Span) {
-  require shape.groups.has(ours), shape.groups.has(theirs)
-
-  spec a = mask_of(shape, ours, leaves)
-  spec b = mask_of(shape, theirs, leaves)
-  claim a.is_inside(b) or b.is_inside(a) or a.is_apart_from(b)
+// Whether the masks are on this many leaves, and any two are nested or apart.
+pub spec fn masks_fit(masks: [Mask], leaf_count: Int) -> Bool {
+  every a in masks {
+    every b in masks {
+      a.bits.size == leaf_count and (a.is_inside(b) or b.is_inside(a) or a.is_apart_from(b))
+    }
+  }
 }
 
-// Two majorities of the shapes have a shape in common.
-proof fn agreed_masks_fit(shapes: [Shape], needed: Int, leaves: [Int], a: Mask, b: Mask) {
-  spec trees = all_masks(shapes, leaves)
+pub proof fn one_shapes_masks_fit(shape: Shape, leaves: [Int]) {
+  claim masks_fit(masks_of(shape, leaves), leaves.size)
 
-  require shapes.size < 2 * needed, is_agreed(trees, needed, a), is_agreed(trees, needed, b)
+  prove every ours in shape.groups {
+    every theirs in shape.groups {
+      a = mask_of(shape, ours, leaves)
+      b = mask_of(shape, theirs, leaves)
+      a.is_inside(b) or b.is_inside(a) or a.is_apart_from(b)
+    }
+  }
+}
 
-  claim a.bits.size == leaves.size and (a.is_inside(b) or b.is_inside(a) or a.is_apart_from(b))
+pub proof fn few_masks_can_agree(trees: [List<Mask>], needed: Int, leaf_count: Int) {
+  require trees.size < 2 * needed, every masks in trees { masks_fit(masks, leaf_count) }
+  claim agreed_masks(trees, needed).size <= max(leaf_count - 2, 0)
 
-  counts_overlap(trees, masks => masks.has(a), masks => masks.has(b))
-  which = trees.find_where(masks => masks.has(a) and masks.has(b)) else 0
-  (shape, masks) = (shapes[which], trees[which])
-  one_shapes_masks_fit(
-    shape,
-    leaves,
-    shape.groups[masks.find(a) else 0],
-    shape.groups[masks.find(b) else 0],
-  )
+  agreed = agreed_masks(trees, needed)
+  prove every a in agreed {
+    every b in agreed {
+      a.bits.size == leaf_count and (a.is_inside(b) or b.is_inside(a) or a.is_apart_from(b))
+    }
+  } by {
+    // Two majorities of the trees have a tree in common.
+    counts_overlap(trees, masks => masks.has(a), masks => masks.has(b))
+    which = trees.find_where(masks => masks.has(a) and masks.has(b)) else 0
+    prove masks_fit(trees[which], leaf_count) and trees[which].has(a) and trees[which].has(b)
+  }
+
+  if agreed.size > 0 {
+    whole = Mask { bits: agreed[0].bits.map(_ => true) }
+    prove every mask in agreed { mask.is_group() and mask.bits.size == leaf_count }
+    hierarchies_are_small(agreed + [whole], leaf_count)
+  }
 }
 
 pub proof fn few_groups_can_agree(shapes: [Shape], needed: Int, leaves: [Int]) {
   require shapes.size < 2 * needed
   claim agreed_on(shapes, needed, leaves) <= max(leaves.size - 2, 0)
 
-  agreed = agreed_masks(all_masks(shapes, leaves), needed)
-  prove every a in agreed {
-    every b in agreed {
-      a.bits.size == leaves.size and (a.is_inside(b) or b.is_inside(a) or a.is_apart_from(b))
-    }
-  } by {
-    agreed_masks_fit(shapes, needed, leaves, a, b)
+  trees = all_masks(shapes, leaves)
+  prove every which, masks in trees { masks_fit(masks, leaves.size) } by {
+    one_shapes_masks_fit(shapes[which], leaves)
   }
 
-  if agreed.size > 0 {
-    whole = Mask { bits: leaves.map(_ => true) }
-    prove every mask in agreed { mask.is_group() and mask.bits.size == leaves.size }
-    hierarchies_are_small(agreed + [whole], leaves.size)
-  }
+  few_masks_can_agree(trees, needed, leaves.size)
 }

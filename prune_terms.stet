@@ -1,0 +1,101 @@
+// The words that the claims about a pruning are written in. They speak of leaves by name, and use
+// none of the code that prunes.
+
+part of concord
+
+spec fn leaves_but(names: [Text], removed: [Text]) -> List<Text> {
+  opaque
+
+  claim every name: Text {
+    result.has(name) == (names.has(name) and not removed.has(name))
+  }
+
+  claim if is_ascending(names) { is_ascending(result) }
+
+  names.filter(name => not removed.has(name))
+}
+
+spec fn Pruner.leaves_with(self, kept: [Text], returned: [Text]) -> List<Text> {
+  opaque
+
+  claim every name: Text {
+    result.has(name) == (@common.has(name) and (kept.has(name) or returned.has(name)))
+  }
+
+  claim if is_ascending(@common) { is_ascending(result) }
+
+  @common.filter(name => kept.has(name) or returned.has(name))
+}
+
+// How many groups are agreed on just these leaves.
+spec fn Pruner.agreed(self, kept: [Text]) -> Int { agreed_among(@trees, @needed, kept) }
+
+// Whether a pruning may keep just these leaves.
+spec fn Pruner.is_allowed(self, kept: [Text]) -> Bool {
+  (every name in @protected { kept.has(name) })
+    and if @max_leaves is some(limit) { @common.size - kept.size <= limit }
+}
+
+// Whether these leaves may be removed as well.
+spec fn Pruner.allows(self, kept: [Text], leaves: [Text]) -> Bool {
+  is_ascending(leaves)
+    and (every name in leaves { kept.has(name) and not @protected.has(name) })
+    and if @max_leaves is some(limit) { @common.size - kept.size + leaves.size <= limit }
+}
+
+spec fn Pruner.removal_gain(self, kept: [Text], leaves: [Text]) -> Int {
+  gain_without(@trees, @needed, kept, leaves)
+}
+
+spec fn Pruner.return_gain(self, kept: [Text], name: Text) -> Int {
+  @agreed(@leaves_with(kept, [name])) - @agreed(kept)
+}
+
+// Whether a step is an allowed removal, with its true gain, and that's above zero.
+spec fn Pruner.is_removal(self, kept: [Text], step: Step) -> Bool {
+  step.action is :removed
+    and @allows(kept, step.leaves)
+    and step.gain == @removal_gain(kept, step.leaves)
+    and step.gain > 0
+}
+
+// Whether a step puts back one removed leaf, with its true gain, and that's zero or more.
+spec fn Pruner.is_return(self, kept: [Text], step: Step) -> Bool {
+  step.action is :put_back
+    and step.leaves.size == 1
+    and @common.has(step.leaves[0])
+    and not kept.has(step.leaves[0])
+    and step.gain == @return_gain(kept, step.leaves[0])
+    and step.gain >= 0
+}
+
+spec fn Pruner.is_step(self, kept: [Text], step: Step) -> Bool {
+  opaque
+
+  @is_removal(kept, step) or @is_return(kept, step)
+}
+
+spec fn Pruner.kept_after_step(self, kept: [Text], step: Step) -> List<Text> {
+  match step.action {
+    :removed => leaves_but(kept, step.leaves)
+    :put_back => @leaves_with(kept, step.leaves)
+  }
+}
+
+spec fn Pruner.kept_after(self, steps: [Step]) -> [Text] {
+  last = steps.last() else return @common
+  @kept_after_step(@kept_after(steps[..steps.size - 1]), last)
+}
+
+// Whether each step follows from those before it, and none breaks the limit or the protection.
+spec fn Pruner.are_steps(self, steps: [Step]) -> Bool {
+  opaque
+
+  every at, step in steps {
+    @is_step(@kept_after(steps[..at]), step) and @is_allowed(@kept_after(steps[..at + 1]))
+  }
+}
+
+spec fn Pruner.is_report(self, kept: [Text], leaf: RemovedLeaf) -> Bool {
+  leaf.cost == -@return_gain(kept, leaf.name)
+}
