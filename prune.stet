@@ -64,6 +64,11 @@ pub fn prune(
       and every leaf in result.removed { pruner.is_report(kept, leaf) }
   }
 
+  claim if succeeds {
+    result.consensus.is_true_of(trees, threshold.trees_needed(trees.size))
+      and result.agreed_after == result.consensus.tree.group_count()
+  }
+
   // No protected leaf is ever removed, and no more leaves end up out than were allowed.
   claim if succeeds {
     (every name in protected { result.consensus.tree.leaves.has(name) })
@@ -229,11 +234,13 @@ fn Pruner.count_agreed(self, kept: [Text]) -> Size {
 fn Pruner.consensus_on(self, kept: [Text], left_out: [Text]) -> Consensus {
   proved require @can_keep(kept)
   claim result.tree.leaves == kept and result.left_out == left_out
-  claim result.tree.shape.groups.size == @agreed(kept)
+  claim result.tree.shape.groups.size == @agreed(kept) and result.is_true_of(@trees, @needed)
 
   shapes = @shapes_on(kept)
   assembled = assembly.assemble(shapes, @needed)
   tree = Tree { leaves: kept, shape: assembled.shape }
+  proof names_have_true_supports(@trees, shapes, tree)
+  proof agreed_names_are_groups(@trees, shapes, tree, @needed)
   proof agreement.shape_counts_the_agreed(shapes, @needed, tree.shape)
   proof gains_go_by_name(@trees, kept, shapes, @needed)
   Consensus { tree, left_out, supports: assembled.supports }
