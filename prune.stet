@@ -58,6 +58,7 @@ pub fn prune(
     kept = result.consensus.tree.leaves
     pruner.are_steps(result.steps)
       and pruner.kept_after(result.steps) == kept
+      and pruner.is_finished(kept)
       and result.agreed_before == agreed_among(trees, needed, common.leaves)
       and result.agreed_after == agreed_among(trees, needed, kept)
       and result.removed.map(leaf => leaf.name) == leaves_but(common.leaves, kept)
@@ -69,10 +70,13 @@ pub fn prune(
       and result.agreed_after == result.consensus.tree.group_count()
   }
 
-  // No protected leaf is ever removed, and no more leaves end up out than were allowed.
+  // No protected leaf is lost, no more leaves are out than were allowed, and none is out for
+  // nothing. The trees never end up agreeing less.
   claim if succeeds {
     (every name in protected { result.consensus.tree.leaves.has(name) })
       and (if max_leaves is some(limit) { result.removed.size <= limit })
+      and (every leaf in result.removed { leaf.cost > 0 })
+      and result.agreed_after >= result.agreed_before + Int(result.steps.size > 0)
   }
 
   Aligned { leaves, left_out, .. } = align(trees)
@@ -105,12 +109,15 @@ type Pruner { trees: [Tree], needed: Size, common: [Text], protected: [Text], ma
 fn Pruner.take_steps(self) -> (List<Step>, List<Text>) {
   proved require @can_keep(@common) and @is_allowed(@common)
   claim @are_steps(result.0) and result.1 == @kept_after(result.0)
-  claim @can_keep(result.1) and @is_allowed(result.1)
+  claim @can_keep(result.1) and @is_allowed(result.1) and @is_finished(result.1)
+  claim @agreed(result.1) >= @agreed(@common) + Int(result.0.size > 0)
 
   var kept = copy @common, steps = List<Step>()
   while @next_step(kept) is some(step) {
     invariant @can_keep(kept) and @is_allowed(kept)
     invariant @are_steps(steps) and kept == @kept_after(steps)
+    invariant @agreed(kept) >= @agreed(@common) + Int(steps.size > 0)
+    invariant steps.size > 0 or kept == @common
 
     // A removal makes more groups agree, and a return makes no fewer agree and keeps more leaves.
     decreases (@common.size - @agreed(kept), @common.size - kept.size)
@@ -130,7 +137,7 @@ fn Pruner.take_steps(self) -> (List<Step>, List<Text>) {
 
 fn Pruner.next_step(self, kept: [Text]) -> Step? {
   proved require @can_keep(kept)
-  claim if result is some(step) { @is_step(kept, step) }
+  claim if result is some(step) { @is_next_step(kept, step) } else { @is_finished(kept) }
 
   @leaf_removal(kept) else @group_removal(kept) else @leaf_return(kept)
 }
@@ -138,7 +145,7 @@ fn Pruner.next_step(self, kept: [Text]) -> Step? {
 // Returns the removal of the allowed leaf that gains the most, if any gains.
 fn Pruner.leaf_removal(self, kept: [Text]) -> Step? {
   proved require @can_keep(kept)
-  claim if result is some(step) { @is_removal(kept, step) }
+  claim if result is some(step) { @is_best_leaf(kept, step) } else { @no_leaf_gains(kept) }
 
   if not @has_room(kept, 1) { return none }
 
@@ -154,25 +161,34 @@ fn Pruner.leaf_removal(self, kept: [Text]) -> Step? {
 // Returns the removal of the allowed agreed group that gains the most, if any gains.
 fn Pruner.group_removal(self, kept: [Text]) -> Step? {
   proved require @can_keep(kept)
-  claim if result is some(step) { @is_removal(kept, step) }
+  claim if result is some(step) { @is_best_group(kept, step) } else { @no_group_gains(kept) }
 
   protected = Set.of(@protected)
-  tree = @consensus_on(kept, []).tree
+  so_far = @consensus_on(kept, [])
+  tree = so_far.tree
   agreed = tree.group_count()
   var best = Step { action: :removed, leaves: [], gain: 0 }
-  for group in tree.shape.groups {
-    invariant best.gain >= 0 and if best.gain > 0 { @is_removal(kept, best) }
+  for at, group in tree.shape.groups {
+    invariant best.gain > 0 or (best.gain == 0 and best.leaves.is_empty())
+    invariant if best.gain > 0 { @is_removal(kept, best) and @is_agreed(kept, best.leaves) }
+    invariant every done in 0..at {
+      @has_tried(kept, best, tree.list_of(tree.shape.groups[done]))
+    }
 
+    proof groups_are_agreed(self, so_far, at)
+    proof large_removals_gain_little(self, kept, tree.list_of(group))
     most_groups = kept.size - group.size() - 2  // What a fully detailed tree on the rest has.
     if not @has_room(kept, group.size()) or most_groups <= agreed { continue }
 
     leaves = tree.names_in(group)
+    proof a_group_has_one_list(tree, group, leaves)
     if leaves.any(leaf => protected.has(leaf)) { continue }
 
     gain = @count_agreed(names_without(kept, leaves)) - agreed
     if best.is_beaten_by(leaves, gain) { best = Step { action: :removed, leaves, gain } }
   }
 
+  proof agreed_are_groups(self, so_far)
   if best.gain > 0 { best } else { none }
 }
 
@@ -185,10 +201,13 @@ fn Step.is_beaten_by(self, leaves: [Text], gain: Int) -> Bool {
 // Returns the return of the first removed leaf that loses nothing, if there's one.
 fn Pruner.leaf_return(self, kept: [Text]) -> Step? {
   proved require @can_keep(kept)
-  claim if result is some(step) { @is_return(kept, step) }
+  claim if result is some(step) { @is_first_return(kept, step) } else { @each_return_loses(kept) }
 
   agreed = @count_agreed(kept)
-  for name in names_without(@common, kept) {
+  removed = names_without(@common, kept)
+  for at, name in removed {
+    invariant every earlier in removed[..at] { @return_gain(kept, earlier) < 0 }
+
     gain = @count_agreed(@with_leaves(kept, [name])) - agreed
     if gain >= 0 { return Step { action: :put_back, leaves: [name], gain } }
   }

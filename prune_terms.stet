@@ -88,10 +88,76 @@ spec fn Pruner.is_return(self, kept: [Text], step: Step) -> Bool {
     and step.gain >= 0
 }
 
-spec fn Pruner.is_step(self, kept: [Text], step: Step) -> Bool {
+// Whether a step gains more than removing these leaves would, or as much with fewer leaves, or as
+// much with as many that come no later by name.
+spec fn Pruner.is_as_good(self, kept: [Text], step: Step, leaves: [Text]) -> Bool {
+  gain = @removal_gain(kept, leaves)
+  step.gain > gain
+    or (step.gain == gain and step.leaves.size < leaves.size)
+    or (step.gain == gain and step.leaves.size == leaves.size and step.leaves <= leaves)
+}
+
+spec fn Pruner.is_best_leaf(self, kept: [Text], step: Step) -> Bool {
+  @is_removal(kept, step) and step.leaves.size == 1 and every name in kept {
+    gain = @removal_gain(kept, [name])
+    if @allows(kept, [name]) {
+      step.gain > gain or (step.gain == gain and step.leaves[0] <= name)
+    }
+  }
+}
+
+spec fn Pruner.no_leaf_gains(self, kept: [Text]) -> Bool {
+  every name in kept {
+    if @allows(kept, [name]) { @removal_gain(kept, [name]) <= 0 }
+  }
+}
+
+// Whether enough of the trees have these leaves as a group, on the kept leaves.
+spec fn Pruner.is_agreed(self, kept: [Text], leaves: [Text]) -> Bool {
   opaque
 
-  @is_removal(kept, step) or @is_return(kept, step)
+  can_be_group(kept, leaves) and support_among(@trees, kept, leaves) >= @needed
+}
+
+spec fn Pruner.is_best_group(self, kept: [Text], step: Step) -> Bool {
+  @is_removal(kept, step) and @is_agreed(kept, step.leaves) and every leaves: List<Text> {
+    if @is_agreed(kept, leaves) and @allows(kept, leaves) { @is_as_good(kept, step, leaves) }
+  }
+}
+
+spec fn Pruner.no_group_gains(self, kept: [Text]) -> Bool {
+  every leaves: List<Text> {
+    if @is_agreed(kept, leaves) and @allows(kept, leaves) { @removal_gain(kept, leaves) <= 0 }
+  }
+}
+
+spec fn Pruner.is_first_return(self, kept: [Text], step: Step) -> Bool {
+  @is_return(kept, step) and every name in @common {
+    if not kept.has(name) and name < step.leaves[0] { @return_gain(kept, name) < 0 }
+  }
+}
+
+spec fn Pruner.each_return_loses(self, kept: [Text]) -> Bool {
+  every name in @common { kept.has(name) or @return_gain(kept, name) < 0 }
+}
+
+// Whether a step is of the first kind that's possible, and is the right one of that kind.
+spec fn Pruner.is_next_step(self, kept: [Text], step: Step) -> Bool {
+  opaque
+
+  claim if result { @is_removal(kept, step) or @is_return(kept, step) }
+
+  @is_best_leaf(kept, step)
+    or (@no_leaf_gains(kept) and @is_best_group(kept, step))
+    or (@no_leaf_gains(kept) and @no_group_gains(kept) and @is_first_return(kept, step))
+}
+
+spec fn Pruner.is_finished(self, kept: [Text]) -> Bool {
+  opaque
+
+  claim if result { @each_return_loses(kept) }
+
+  @no_leaf_gains(kept) and @no_group_gains(kept) and @each_return_loses(kept)
 }
 
 spec fn Pruner.kept_after_step(self, kept: [Text], step: Step) -> List<Text> {
@@ -111,7 +177,7 @@ spec fn Pruner.are_steps(self, steps: [Step]) -> Bool {
   opaque
 
   every at, step in steps {
-    @is_step(@kept_after(steps[..at]), step) and @is_allowed(@kept_after(steps[..at + 1]))
+    @is_next_step(@kept_after(steps[..at]), step) and @is_allowed(@kept_after(steps[..at + 1]))
   }
 }
 

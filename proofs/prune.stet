@@ -34,7 +34,7 @@ proof fn removing_takes_each_name(names: [Text], removed: [Text]) {
 }
 
 proof fn steps_make_progress(pruner: Pruner, kept: [Text], step: Step) {
-  require pruner.can_keep(kept), pruner.is_allowed(kept), pruner.is_step(kept, step)
+  require pruner.can_keep(kept), pruner.is_allowed(kept), pruner.is_next_step(kept, step)
 
   spec next = pruner.kept_after_step(kept, step)
   claim pruner.can_keep(next) and pruner.is_allowed(next)
@@ -55,7 +55,7 @@ proof fn steps_make_progress(pruner: Pruner, kept: [Text], step: Step) {
 proof fn steps_go_on(pruner: Pruner, steps: [Step], step: Step) {
   spec kept = pruner.kept_after(steps)
 
-  require pruner.are_steps(steps), pruner.is_step(kept, step)
+  require pruner.are_steps(steps), pruner.is_next_step(kept, step)
   require pruner.is_allowed(pruner.kept_after_step(kept, step))
 
   claim pruner.kept_after(steps + [step]) == pruner.kept_after_step(kept, step)
@@ -63,4 +63,69 @@ proof fn steps_go_on(pruner: Pruner, steps: [Step], step: Step) {
 
   prove (steps + [step])[..steps.size] == steps
   prove every at in 0..steps.size + 1 { (steps + [step])[..at] == steps[..at] }
+}
+
+// The leaves of one of the tree's groups, in ascending order.
+spec fn Tree.list_of(self, group: Span) -> List<Text> {
+  opaque
+
+  claim @lists(group, result)
+
+  @leaves.filter(name => @holds(group, name))
+}
+
+proof fn a_group_has_one_list(tree: Tree, group: Span, names: [Text]) {
+  require tree.lists(group, names)
+  claim names == tree.list_of(group)
+
+  same_members_sorted(names, tree.list_of(group), (a, b) => a < b)
+}
+
+proof fn groups_are_agreed(pruner: Pruner, found: Consensus, at: Int) {
+  require found.is_true_of(pruner.trees, pruner.needed), 0 <= at < found.tree.shape.groups.size
+
+  spec tree = found.tree
+  spec group = tree.shape.groups[at]
+  spec names = tree.list_of(group)
+  claim pruner.is_agreed(tree.leaves, names) and names.size == group.size()
+  claim every name in names { tree.leaves.has(name) }
+
+  names_have_their_numbers(tree.leaves)
+  group_is_proper(tree.shape, group)
+  prove can_be_group(tree.leaves, names)
+  shape.size_counts_the_leaves(tree.shape, group)
+  prove names.size == tree.leaves.count(name => tree.holds(group, name))
+}
+
+proof fn agreed_are_groups(pruner: Pruner, found: Consensus) {
+  require found.is_true_of(pruner.trees, pruner.needed)
+
+  spec tree = found.tree
+  claim every names: List<Text> {
+    if pruner.is_agreed(tree.leaves, names) and pruner.allows(tree.leaves, names) {
+      any group in tree.shape.groups { tree.list_of(group) == names }
+    }
+  } by {
+    prove every group in tree.shape.groups {
+      if tree.is_named(group, names) { tree.list_of(group) == names }
+    } by {
+      a_group_has_one_list(tree, group, names)
+    }
+  }
+}
+
+proof fn large_removals_gain_little(pruner: Pruner, kept: [Text], leaves: [Text]) {
+  require pruner.can_keep(kept), is_ascending(leaves), every name in leaves { kept.has(name) }
+  claim if kept.size - leaves.size - 2 <= pruner.agreed(kept) {
+    pruner.removal_gain(kept, leaves) <= 0
+  }
+
+  removing_takes_each_name(kept, leaves)
+  few_names_can_agree(pruner, kept)
+  few_names_can_agree(pruner, leaves_but(kept, leaves))
+}
+
+// Whether removing these leaves is ruled out, or gains nothing, or is no better than `best`.
+spec fn Pruner.has_tried(self, kept: [Text], best: Step, leaves: [Text]) -> Bool {
+  not @allows(kept, leaves) or @removal_gain(kept, leaves) <= 0 or @is_as_good(kept, best, leaves)
 }
