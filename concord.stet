@@ -20,6 +20,7 @@ part proofs/from_groups
 part proofs/consensus
 part proofs/wanderers
 part proofs/prune
+part proofs/homes
 
 import scan
 import ./core/agreement { Mask, agreed_masks, agreed_on, all_but, masks_of }

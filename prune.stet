@@ -221,12 +221,8 @@ fn Pruner.report(self, kept: [Text], name: Text, agreed: Size) -> RemovedLeaf {
   proved require @common.has(name) and not kept.has(name)
   claim result.name == name and @is_report(kept, result)
 
-  leaves = @with_leaves(kept, [name])
-  RemovedLeaf {
-    name,
-    cost: agreed - @count_agreed(leaves),
-    homes: homes_of(name, leaves, @shapes_on(leaves)),
-  }
+  cost = agreed - @count_agreed(@with_leaves(kept, [name]))
+  RemovedLeaf { name, cost, homes: @homes_of(kept, name) }
 }
 
 // Whether the limit lets this many more leaves be removed.

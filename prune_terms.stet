@@ -182,5 +182,5 @@ spec fn Pruner.are_steps(self, steps: [Step]) -> Bool {
 }
 
 spec fn Pruner.is_report(self, kept: [Text], leaf: RemovedLeaf) -> Bool {
-  leaf.cost == -@return_gain(kept, leaf.name)
+  leaf.cost == -@return_gain(kept, leaf.name) and are_homes(leaf.homes, @trees, kept, leaf.name)
 }
