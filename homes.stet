@@ -40,6 +40,13 @@ fn most_trees_first(counts: Map<List<Text>, Size>) -> List<Home> {
   claim are_by_tree_count(result)
 
   by_name = counts.keys().sorted()
+
+  // The homes are distinct and in order by name, and the second sort keeps ties in that order.
+  prove by_name.all_distinct(leaves => leaves)
+  prove every at, later in by_name {
+    every before in 0..at { by_name[before] < later }
+  }
+
   var homes = by_name.map(leaves => Home { leaves, tree_count: counts[leaves] })
   prove every at, later in homes {
     every before in 0..at { homes[before].leaves < later.leaves }

@@ -114,16 +114,12 @@ fn Pruner.take_steps(self) -> (List<Step>, List<Text>) {
 
   var kept = copy @common, steps = List<Step>()
   while @next_step(kept) is some(step) {
-    invariant @can_keep(kept) and @is_allowed(kept)
     invariant @are_steps(steps) and kept == @kept_after(steps)
-    invariant @agreed(kept) >= @agreed(@common) + Int(steps.size > 0)
-    invariant steps.size > 0 or kept == @common
 
     // A removal makes more groups agree, and a return makes no fewer agree and keeps more leaves.
     decreases (@common.size - @agreed(kept), @common.size - kept.size)
 
     proof steps_make_progress(self, kept, step)
-    proof steps_go_on(self, steps, step)
     kept = match step.action {
       :removed => names_without(kept, step.leaves)
       :put_back => @with_leaves(kept, step.leaves)
@@ -204,10 +200,7 @@ fn Pruner.leaf_return(self, kept: [Text]) -> Step? {
   claim if result is some(step) { @is_first_return(kept, step) } else { @each_return_loses(kept) }
 
   agreed = @count_agreed(kept)
-  removed = names_without(@common, kept)
-  for at, name in removed {
-    invariant every earlier in removed[..at] { @return_gain(kept, earlier) < 0 }
-
+  for name in names_without(@common, kept) {
     gain = @count_agreed(@with_leaves(kept, [name])) - agreed
     if gain >= 0 { return Step { action: :put_back, leaves: [name], gain } }
   }

@@ -25,14 +25,6 @@ proof fn last_group_is_the_smallest(shape: Shape, leaf: Int, around: Span) {
   }
 
   claim shape.leaves_in(around).all_distinct(other => other)
-
-  prove every group in shape.groups {
-    if shape.holds(group, leaf) { around.is_within(group) }
-  }
-
-  prove every other in 0..shape.order.size {
-    shape.leaves_in(around).has(other) == shape.holds(around, other)
-  }
 }
 
 proof fn staying_goes_by_name(

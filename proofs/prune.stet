@@ -52,19 +52,6 @@ proof fn steps_make_progress(pruner: Pruner, kept: [Text], step: Step) {
   }
 }
 
-proof fn steps_go_on(pruner: Pruner, steps: [Step], step: Step) {
-  spec kept = pruner.kept_after(steps)
-
-  require pruner.are_steps(steps), pruner.is_next_step(kept, step)
-  require pruner.is_allowed(pruner.kept_after_step(kept, step))
-
-  claim pruner.kept_after(steps + [step]) == pruner.kept_after_step(kept, step)
-  claim pruner.are_steps(steps + [step])
-
-  prove (steps + [step])[..steps.size] == steps
-  prove every at in 0..steps.size + 1 { (steps + [step])[..at] == steps[..at] }
-}
-
 // The leaves of one of the tree's groups, in ascending order.
 spec fn Tree.list_of(self, group: Span) -> List<Text> {
   opaque

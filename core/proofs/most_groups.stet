@@ -134,14 +134,6 @@ pub spec fn masks_fit(masks: [Mask], leaf_count: Int) -> Bool {
 
 pub proof fn one_shapes_masks_fit(shape: Shape, leaves: [Int]) {
   claim masks_fit(masks_of(shape, leaves), leaves.size)
-
-  prove every ours in shape.groups {
-    every theirs in shape.groups {
-      a = mask_of(shape, ours, leaves)
-      b = mask_of(shape, theirs, leaves)
-      a.is_inside(b) or b.is_inside(a) or a.is_apart_from(b)
-    }
-  }
 }
 
 pub proof fn few_masks_can_agree(trees: [List<Mask>], needed: Int, leaf_count: Int) {
@@ -156,13 +148,10 @@ pub proof fn few_masks_can_agree(trees: [List<Mask>], needed: Int, leaf_count: I
   } by {
     // Two majorities of the trees have a tree in common.
     counts_overlap(trees, masks => masks.has(a), masks => masks.has(b))
-    which = trees.find_where(masks => masks.has(a) and masks.has(b)) else 0
-    prove masks_fit(trees[which], leaf_count) and trees[which].has(a) and trees[which].has(b)
   }
 
   if agreed.size > 0 {
     whole = Mask { bits: agreed[0].bits.map(_ => true) }
-    prove every mask in agreed { mask.is_group() and mask.bits.size == leaf_count }
     hierarchies_are_small(agreed + [whole], leaf_count)
   }
 }
@@ -171,10 +160,5 @@ pub proof fn few_groups_can_agree(shapes: [Shape], needed: Int, leaves: [Int]) {
   require shapes.size < 2 * needed
   claim agreed_on(shapes, needed, leaves) <= max(leaves.size - 2, 0)
 
-  trees = all_masks(shapes, leaves)
-  prove every which, masks in trees { masks_fit(masks, leaves.size) } by {
-    one_shapes_masks_fit(shapes[which], leaves)
-  }
-
-  few_masks_can_agree(trees, needed, leaves.size)
+  few_masks_can_agree(all_masks(shapes, leaves), needed, leaves.size)
 }
