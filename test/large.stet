@@ -25,6 +25,10 @@ fn chains(length: Size) {
 
   found = timed("wanderers", () => concord.wanderers(trees))
   check(found.leaves == [concord.Wanderer { name: "x", gain: length - 2 }])
+
+  pruning = timed("prune", () => concord.prune(trees))
+  check(pruning.removed.map(leaf => (leaf.name, leaf.cost)) == [("x", length - 2)])
+  check(pruning.removed[0].homes.map(home => home.leaves.size) == [1, length])
 }
 
 // Trees that share almost no groups, which takes the most memory.

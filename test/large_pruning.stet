@@ -12,11 +12,12 @@ fn main() {
   _ = prune(Run { tree_count: 100, steady: 200, packs: 10, unsure: 0.1 })
   _ = prune(Run { tree_count: 100, steady: 200, packs: 10, pack_size: 2, unsure: 0.1 })
 
-  // These take over a minute without optimizing, so slow/larger_pruning.sh runs them.
+  // These take minutes, so only slow/larger_pruning.sh runs them.
   if Env.args().is_empty() { return }
   _ = prune(Run { tree_count: 1000, steady: 200, packs: 10, unsure: 0.1 })
   _ = prune(Run { tree_count: 100, steady: 1000, packs: 50 })
   _ = prune(Run { tree_count: 100, steady: 1000, packs: 50, unsure: 0.1 })
+  _ = prune(Run { tree_count: 100, steady: 2000, packs: 50, unsure: 0.1 })
 }
 
 fn prune(run: Run) -> Duration {
