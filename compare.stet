@@ -5,6 +5,8 @@ part of concord
 pub data Comparison {
   // The number of groups that are in just one of the trees (the Robinson-Foulds distance).
   distance: Int,
+  // The distance as a whole percentage of the greatest possible, 2 × (n − 2) on n common leaves.
+  percent: Int,
   // The number of groups that are in both.
   shared: Int,
   only_in_first: Unshared,
@@ -46,8 +48,10 @@ pub fn compare(first: Tree, second: Tree) -> Comparison fails Problem {
   aligned = align([first, second])
   census = Census.of(aligned.shapes)
   shared = census.shared(0, 1)
+  distance = census.distance(0, 1)
   Comparison {
-    distance: census.distance(0, 1),
+    distance,
+    percent: percent_of(distance, greatest_distance(aligned.leaves.size)),
     shared,
     only_in_first: unshared(aligned.shapes[0], aligned.shapes[1], shared),
     only_in_second: unshared(aligned.shapes[1], aligned.shapes[0], shared),
@@ -62,6 +66,15 @@ fn unshared(shape: Shape, rival: Shape, shared: Int) -> Unshared {
   proof conflicts.shared_groups_never_conflict(shape, rival)
   conflicting = conflicts.count(shape, rival)
   Unshared { conflicting, compatible: shape.groups.size - shared - conflicting }
+}
+
+// A tree on n leaves has at most n - 2 groups, and two trees may share none.
+fn greatest_distance(leaf_count: Size) -> Int { 2 * max(leaf_count - 2, 0) }
+
+// Rounds to the nearest whole number, with halves going up. Where no distance is possible, it's 0.
+fn percent_of(distance: Int, greatest: i128) -> Int {
+  if greatest == 0 { return 0 }
+  Int((200 * i128(distance) + greatest) / (2 * greatest))
 }
 
 // Trees from the closest to the farthest. Those that tie stay in the order they were given.

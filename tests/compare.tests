@@ -24,6 +24,7 @@ test "a comparison agrees with the model" (seed: u32) {
 
   found = concord.compare(trees[0].real(), trees[1].real())
   expect found.distance == model.distance(first, second)
+  expect found.percent == model.percent(found.distance, first.leaves, other_trees: 1)
   expect (found.distance == 0) == (first.groups == second.groups)
   expect found.shared == first.groups.count(group => second.groups.has(group))
   expect found.left_out == model.left_out(trees)

@@ -9,6 +9,7 @@ fn check_comparison(first: Plain, second: Plain) {
   common = model.on_common_leaves([first, second])
   found = concord.compare(first.real(), second.real())
   expect found.distance == model.distance(common[0], common[1])
+  expect found.percent == model.percent(found.distance, common[0].leaves, other_trees: 1)
   expect found.only_in_first == model.unshared(common[0], common[1])
   expect found.only_in_second == model.unshared(common[1], common[0])
 }
