@@ -80,8 +80,14 @@ fn percent_of(distance: Int, greatest: i128) -> Int {
 // Trees from the closest to the farthest. Those that tie stay in the order they were given.
 pub data Ranking { places: List<Place>, left_out: List<Text> }
 
-// `index` is the tree's position in the list that was ranked.
-pub data Place { index: Size, distance: Int }
+pub data Place {
+  // The tree's position in the list that was ranked.
+  index: Size,
+  distance: Int,
+  // The distance as a whole percentage of the greatest possible, which on n common leaves is
+  // 2 × (n − 2) for each tree that it was measured to.
+  percent: Int,
+}
 
 // Ranks trees by their distance to one tree. All are measured on the same leaves, or a tree could
 // come first just by having fewer.
@@ -100,7 +106,8 @@ pub fn rank(reference: Tree, trees: [Tree]) -> Ranking fails Problem {
   aligned = align(trees + [reference])
   census = Census.of(aligned.shapes)
   distances = List.filled_by(trees.size, index => census.distance(index, trees.size))
-  Ranking { places: closest_first(distances), left_out: aligned.left_out }
+  greatest = greatest_distance(aligned.leaves.size)
+  Ranking { places: closest_first(distances, greatest), left_out: aligned.left_out }
 }
 
 // Ranks trees by the sum of their distances to each other, so that the most typical comes first.
@@ -118,14 +125,18 @@ pub fn rank_by_agreement(trees: [Tree]) -> Ranking fails Problem {
 
   aligned = align(trees)
   distances = Census.of(aligned.shapes).total_distances()
-  Ranking { places: closest_first(distances), left_out: aligned.left_out }
+  greatest = i128(greatest_distance(aligned.leaves.size)) * (trees.size - 1)
+  Ranking { places: closest_first(distances, greatest), left_out: aligned.left_out }
 }
 
-fn closest_first(distances: [Int]) -> List<Place> {
+fn closest_first(distances: [Int], greatest: i128) -> List<Place> {
   claim is_ranking(result, distances.size)
   claim every place in result { place.distance == distances[place.index] }
 
-  var places = List.filled_by(distances.size, index => Place { index, distance: distances[index] })
+  var places = List.filled_by(distances.size, index => {
+    Place { index, distance: distances[index], percent: percent_of(distances[index], greatest) }
+  })
+
   places.sort_by_int(place => place.distance)
   places
 }

@@ -19,6 +19,7 @@ fn chains(length: Size) {
 
   pair = timed("compare", () => concord.compare(trees[0], trees[1]))
   check(pair.shared == 0 and pair.only_in_first.conflicting == length - 1)
+  check(pair.percent == 100)
   check(
     timed("consensus", () => concord.consensus([trees[1], trees[0], trees[0]])).tree == trees[0]
   )
@@ -40,10 +41,10 @@ fn unrelated(leaf_count: Size, tree_count: Size) {
 
   pair = timed("compare", () => concord.compare(trees[0], trees[1]))
   check(pair.distance == 2 * (leaf_count - 2 - pair.shared))
-  check(timed("rank", () => concord.rank(trees[2], trees)).places[0].index == 2)
-  check(
-    timed("rank_by_agreement", () => concord.rank_by_agreement(trees)).places.size == tree_count
-  )
+  closest = timed("rank", () => concord.rank(trees[2], trees)).places
+  check(closest[0].index == 2 and closest[0].percent == 0 and closest[1].percent >= 99)
+  typical = timed("rank_by_agreement", () => concord.rank_by_agreement(trees)).places
+  check(typical.size == tree_count and typical.all(place => place.percent == 100))
   check(timed("consensus", () => concord.consensus(trees)).tree.group_count() == 0)
   check(timed("wanderers", () => concord.wanderers(trees)).agreed == 0)
 }

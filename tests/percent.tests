@@ -1,4 +1,4 @@
-import concord { Tree }
+import concord { Ranking, Tree }
 import ./model
 
 // Compares two trees in both orders.
@@ -37,4 +37,46 @@ test "on more than 102 leaves, a distance of 1 rounds to 0%" {
   (others, percent) = each((100, 1), (101, 0))
   rest = model.leaf_names(others).join(",")
   check_pair("((a,b),{rest});", "(a,b,{rest});", distance: 1, percent)
+}
+
+// Each place's index, distance and percentage.
+fn Ranking.rows(self) -> List<(Int, Int, Int)> {
+  @places.map(place => (place.index, place.distance, place.percent))
+}
+
+test "each place against a reference has the percentage of its distance" {
+  trees =
+    Tree.parse_all("((((e,d),c),b),a); ((((a,c),b),d),e); (((a,b,c),d),e); ((((b,a),c),d),e);")
+  expect concord.rank(Tree.parse("((((a,b),c),d),e);"), trees).rows()
+    == [(3, 0, 0), (2, 1, 17), (1, 2, 33), (0, 6, 100)]
+}
+
+test "each place by agreement has its percentage of the greatest possible total" {
+  trees =
+    Tree.parse_all("((((a,b),c),d),e); ((((e,d),c),b),a); ((((a,c),b),d),e); (((a,b,c),d),e);")
+  expect concord.rank_by_agreement(trees).rows()
+    == [(3, 7, 39), (0, 9, 50), (2, 9, 50), (1, 17, 94)]
+}
+
+test "a ranking's percentages are on the leaves that all of its trees have" {
+  trees = Tree.parse_all("((((a,c),b),d),e); (((a,b),c),d);")
+  reference = Tree.parse("((((a,b),c),d),e);")
+  expect concord.rank(reference, trees).rows() == [(1, 0, 0), (0, 2, 50)]
+  expect concord.rank(trees[1], [trees[0], reference]).rows() == [(1, 0, 0), (0, 2, 50)]
+  expect concord.rank_by_agreement(trees + [reference]).rows()
+    == [(1, 2, 25), (2, 2, 25), (0, 4, 50)]
+}
+
+test "a ranking in which no distance is possible is all 0%" {
+  expect concord.rank_by_agreement([Tree.parse("((a,b),c);")]).rows() == [(0, 0, 0)]
+
+  trees = Tree.parse_all(each("((a,b),x); (a,(b,y));", "(a,b); (a,c);"))
+  expect concord.rank(trees[0], trees).rows() == [(0, 0, 0), (1, 0, 0)]
+  expect concord.rank_by_agreement(trees).rows() == [(0, 0, 0), (1, 0, 0)]
+}
+
+test "places with the same percentage are still ranked by their counts" {
+  rest = model.leaf_names(96).join(",")
+  trees = Tree.parse_all("((a,b),(c,d),{rest}); ((a,b),c,d,{rest});")
+  expect concord.rank(Tree.parse("(a,b,c,d,{rest});"), trees).rows() == [(1, 1, 1), (0, 2, 1)]
 }

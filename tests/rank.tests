@@ -36,8 +36,14 @@ test "both rankings agree with the model" (seed: u32) {
   to_first = concord.rank(real[0], real[1..])
   expect to_first.pairs() == plain_ranking(common[1..].map(tree => model.distance(common[0], tree)))
   expect to_first.left_out == model.left_out(trees)
+  for place in to_first.places {
+    expect place.percent == model.percent(place.distance, common[0].leaves, other_trees: 1)
+  }
 
   to_all = concord.rank_by_agreement(real)
   totals = common.map(tree => common.sum(other => model.distance(tree, other)))
   expect to_all.pairs() == plain_ranking(totals) and to_all.left_out == model.left_out(trees)
+  for place in to_all.places {
+    expect place.percent == model.percent(place.distance, common[0].leaves, trees.size - 1)
+  }
 }

@@ -29,6 +29,13 @@ fn check_removal(trees: [Plain], needed: Int, max_leaves: Size) {
   expect found.leaves == best and found.gain == model.gain(common, needed, best)
 }
 
+fn plain_places(distances: [Int], leaves: [Text], other_trees: Int) -> List<Place> {
+  List.filled_by(distances.size, index => {
+    distance = distances[index]
+    Place { index, distance, percent: model.percent(distance, leaves, other_trees) }
+  })
+}
+
 fn any_threshold(edit rng: random.Rng, trees: [Plain]) -> Int {
   rng.between(trees.size / 2 + 1, trees.size)
 }
@@ -73,8 +80,8 @@ test "the rankings and consensus of many trees agree with the model" (seed: u32)
   (common, real) = (model.on_common_leaves(trees), trees.map(tree => tree.real()))
 
   distances = common.map(tree => common.map(other => model.distance(tree, other)))
-  to_first = List.filled_by(trees.size, index => Place { index, distance: distances[0][index] })
-  to_all = List.filled_by(trees.size, index => Place { index, distance: distances[index].sum() })
+  to_first = plain_places(distances[0], common[0].leaves, other_trees: 1)
+  to_all = plain_places(distances.map(row => row.sum()), common[0].leaves, trees.size - 1)
   expect concord.rank(real[0], real).places == to_first.sorted_by(place => place.distance)
   expect concord.rank_by_agreement(real).places == to_all.sorted_by(place => place.distance)
 
