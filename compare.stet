@@ -41,6 +41,11 @@ pub fn compare(first: Tree, second: Tree) -> Comparison fails Problem {
       and result.only_in_second.divides(common.shapes[1], common.shapes[0])
   }
 
+  claim if succeeds and align([first, second]) returns common {
+    is_percent(result.percent, result.distance, common.leaves.size, other_trees: 1)
+  }
+
+  claim if succeeds { 0 <= result.percent <= 100 }
   claim succeeds == has_common_leaf([first, second])
   claim if fails problem { problem.is_true_of_trees([first, second]) }
   claim if succeeds { are_left_out([first, second], result.left_out) }
@@ -49,6 +54,7 @@ pub fn compare(first: Tree, second: Tree) -> Comparison fails Problem {
   census = Census.of(aligned.shapes)
   shared = census.shared(0, 1)
   distance = census.distance(0, 1)
+  proof distance_is_bounded(aligned.shapes[0], aligned.shapes[1])
   Comparison {
     distance,
     percent: percent_of(distance, greatest_distance(aligned.leaves.size)),
@@ -73,6 +79,10 @@ fn greatest_distance(leaf_count: Size) -> Int { 2 * max(leaf_count - 2, 0) }
 
 // Rounds to the nearest whole number, with halves going up. Where no distance is possible, it's 0.
 fn percent_of(distance: Int, greatest: i128) -> Int {
+  proved require 0 <= distance <= greatest <= 1 << 120
+  claim 0 <= result <= 100
+  claim if greatest == 0 { result == 0 } else { rounds_to(result, 100 * distance, greatest) }
+
   if greatest == 0 { return 0 }
   Int((200 * i128(distance) + greatest) / (2 * greatest))
 }
@@ -100,13 +110,20 @@ pub fn rank(reference: Tree, trees: [Tree]) -> Ranking fails Problem {
   claim if succeeds and align(trees + [reference]) returns common {
     is_ranking(result.places, trees.size) and every place in result.places {
       place.distance == common.shapes[place.index].distance_to(common.shapes[trees.size])
+        and is_percent(place.percent, place.distance, common.leaves.size, other_trees: 1)
     }
   }
+
+  claim if succeeds { percents_climb(result.places) }
 
   aligned = align(trees + [reference])
   census = Census.of(aligned.shapes)
   distances = List.filled_by(trees.size, index => census.distance(index, trees.size))
   greatest = greatest_distance(aligned.leaves.size)
+  prove every index, distance in distances { distance <= greatest } by {
+    distance_is_bounded(aligned.shapes[index], aligned.shapes[trees.size])
+  }
+
   Ranking { places: closest_first(distances, greatest), left_out: aligned.left_out }
 }
 
@@ -120,18 +137,27 @@ pub fn rank_by_agreement(trees: [Tree]) -> Ranking fails Problem {
   claim if succeeds and align(trees) returns common {
     is_ranking(result.places, trees.size) and every place in result.places {
       place.distance == common.shapes.sum(other => common.shapes[place.index].distance_to(other))
+        and is_percent(place.percent, place.distance, common.leaves.size, trees.size - 1)
     }
   }
+
+  claim if succeeds { percents_climb(result.places) }
 
   aligned = align(trees)
   distances = Census.of(aligned.shapes).total_distances()
   greatest = i128(greatest_distance(aligned.leaves.size)) * (trees.size - 1)
+  prove every index, distance in distances { 0 <= distance <= greatest } by {
+    total_is_bounded(aligned.shapes, index, aligned.leaves.size)
+  }
+
   Ranking { places: closest_first(distances, greatest), left_out: aligned.left_out }
 }
 
 fn closest_first(distances: [Int], greatest: i128) -> List<Place> {
-  claim is_ranking(result, distances.size)
+  proved require greatest <= 1 << 120 and every distance in distances { 0 <= distance <= greatest }
+  claim is_ranking(result, distances.size) and percents_climb(result)
   claim every place in result { place.distance == distances[place.index] }
+  claim every place in result { place.percent == percent_of(place.distance, greatest) }
 
   var places = List.filled_by(distances.size, index => {
     Place { index, distance: distances[index], percent: percent_of(distances[index], greatest) }
@@ -163,4 +189,22 @@ spec fn is_ranking(places: [Place], count: Int) -> Bool {
         (places[before].distance, places[before].index) < (place.distance, place.index)
       }
     }
+}
+
+// Whether this is the percentage of a total distance to some other trees, on this many leaves.
+spec fn is_percent(percent: Int, distance: Int, leaf_count: Int, other_trees: Int) -> Bool {
+  if leaf_count < 3 or other_trees == 0 { return percent == 0 }
+  rounds_to(percent, 100 * distance, 2 * (leaf_count - 2) * other_trees)
+}
+
+// Whether a fraction is at most a half below `whole`, or less than a half above it.
+spec fn rounds_to(whole: Int, numerator: Int, denominator: Int) -> Bool {
+  -denominator <= 2 * (numerator - whole * denominator) < denominator
+}
+
+// Whether the percentages are from 0 to 100, and never fall.
+spec fn percents_climb(places: [Place]) -> Bool {
+  every at, place in places {
+    0 <= place.percent <= 100 and every before in 0..at { places[before].percent <= place.percent }
+  }
 }

@@ -17,13 +17,14 @@ part terms
 part prune_terms
 part proofs/tree
 part proofs/from_groups
+part proofs/compare
 part proofs/consensus
 part proofs/wanderers
 part proofs/prune
 part proofs/homes
 
 import scan
-import ./core/agreement { Mask, agreed_masks, agreed_on, all_but, masks_of }
+import ./core/agreement { Mask, agreed_masks, agreed_on, all_but, few_groups_fit, masks_of }
 import ./core/assembly
 import ./core/census { Census }
 import ./core/conflicts

@@ -162,3 +162,11 @@ pub proof fn few_groups_can_agree(shapes: [Shape], needed: Int, leaves: [Int]) {
 
   few_masks_can_agree(all_masks(shapes, leaves), needed, leaves.size)
 }
+
+// One shape agrees with itself on each of its groups.
+pub proof fn few_groups_fit(shape: Shape) {
+  claim shape.groups.size <= max(shape.order.size - 2, 0)
+
+  shape_counts_the_agreed([shape], 1, shape)
+  few_groups_can_agree([shape], 1, range_list(0, shape.order.size))
+}
