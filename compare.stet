@@ -65,6 +65,14 @@ pub fn compare(first: Tree, second: Tree) -> Comparison fails Problem {
   }
 }
 
+pub proof fn either_tree_can_come_first(first: Tree, second: Tree) {
+  claim if compare(first, second) returns forward and compare(second, first) returns backward {
+    forward.distance == backward.distance and forward.percent == backward.percent
+  }
+
+  aligning_ignores_the_order(first, second)
+}
+
 fn unshared(shape: Shape, rival: Shape, shared: Int) -> Unshared {
   proved require shape.order.size == rival.order.size and shared == shape.count_groups_in(rival)
   claim result.divides(shape, rival)

@@ -1,4 +1,4 @@
-// Why no distance is over the greatest possible.
+// Why no distance is over the greatest possible, or depends on which tree comes first.
 
 part of concord
 
@@ -25,4 +25,46 @@ proof fn total_is_bounded(shapes: [Shape], which: Int, leaf_count: Int) {
 
   sum_without(shapes, which, other => own.distance_to(other))
   sum_bounds(shapes.without(which), other => own.distance_to(other), 0, greatest)
+}
+
+proof fn restricts_one_way(tree: Tree, names: [Text], a: Shape, b: Shape) {
+  require tree.restricts_to(names, a), tree.restricts_to(names, b)
+  claim b.has_groups_of(a)
+
+  prove every ours in a.groups { b.has_group(a.leaves_in(ours)) } by {
+    group_is_proper(a, ours)
+    prove every source in tree.shape.groups {
+      if tree.leaves_as(source, names, a, ours) { tree.survives(source, names) }
+    }
+
+    prove any theirs in b.groups { b.matches(theirs, a, ours) }
+    prove every theirs in b.groups {
+      if b.matches(theirs, a, ours) { same_leaves(b.leaves_in(theirs), a.leaves_in(ours)) }
+    } by {
+      matching_is_same_leaves(b, theirs, a, ours)
+    }
+  }
+}
+
+proof fn has_one_restriction(tree: Tree, names: [Text], a: Shape, b: Shape) {
+  require tree.restricts_to(names, a), tree.restricts_to(names, b)
+  claim a == b
+
+  restricts_one_way(tree, names, a, b)
+  restricts_one_way(tree, names, b, a)
+  has_one_form(a, b)
+}
+
+proof fn aligning_ignores_the_order(first: Tree, second: Tree) {
+  claim if align([first, second]) returns forward and align([second, first]) returns backward {
+    forward.leaves == backward.leaves
+      and forward.shapes[0] == backward.shapes[1]
+      and forward.shapes[1] == backward.shapes[0]
+  }
+
+  if align([first, second]) returns forward and align([second, first]) returns backward {
+    same_members_sorted(forward.leaves, backward.leaves, (a, b) => a < b)
+    has_one_restriction(first, forward.leaves, forward.shapes[0], backward.shapes[1])
+    has_one_restriction(second, forward.leaves, forward.shapes[1], backward.shapes[0])
+  }
 }
