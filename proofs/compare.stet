@@ -22,9 +22,6 @@ proof fn total_is_bounded(shapes: [Shape], which: Int, leaf_count: Int) {
   prove every other in shapes { 0 <= own.distance_to(other) <= greatest } by {
     distance_is_bounded(own, other)
   }
-
-  sum_without(shapes, which, other => own.distance_to(other))
-  sum_bounds(shapes.without(which), other => own.distance_to(other), 0, greatest)
 }
 
 proof fn restricts_one_way(tree: Tree, names: [Text], a: Shape, b: Shape) {
@@ -37,7 +34,6 @@ proof fn restricts_one_way(tree: Tree, names: [Text], a: Shape, b: Shape) {
       if tree.leaves_as(source, names, a, ours) { tree.survives(source, names) }
     }
 
-    prove any theirs in b.groups { b.matches(theirs, a, ours) }
     prove every theirs in b.groups {
       if b.matches(theirs, a, ours) { same_leaves(b.leaves_in(theirs), a.leaves_in(ours)) }
     } by {
@@ -51,7 +47,7 @@ proof fn has_one_restriction(tree: Tree, names: [Text], a: Shape, b: Shape) {
   claim a == b
 
   restricts_one_way(tree, names, a, b)
-  restricts_one_way(tree, names, b, a)
+  restricts_one_way(tree, names, b, a)  // So each has all of the other's groups.
   has_one_form(a, b)
 }
 
