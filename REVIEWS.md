@@ -38,3 +38,57 @@ README.md or NOTES.md names each of these, and tickets have accepted most. They'
 
 ### What README.md calls proved
 Each sentence was read against its claims, and none says more than they do. The section was reworded in places, to say at its top that reading Newick and running time aren't proved.
+
+## 2027-01-09, a second review, of da7ac66
+Three more bugs: one loses a tree without warning, and two are about time. No panic was found. The code hasn't changed since the review above, so its bug and its known gaps still stand.
+
+### What was tried
+All of it from a new project that took the package by `stet add`. Times are from an optimized build.
+- Newick with a bracket missing, and about 20 texts with other tools' habits, such as NEXUS, decimal commas, lone CRs and invisible characters.
+- `prune` where whole categories wander, on 600 small sets of trees, and then with larger categories. Also on unrelated trees of up to 100,000 leaves, with a small limit, and with every leaf protected.
+- A few known answers, with chains of 20,000 leaves and the order of names that aren't ASCII, as JavaScript and as Wasm. Several tasks asking about the same trees, and a development build. All behaved.
+
+### Bug 1: a comment that lacks its `]` swallows a tree, if another comment follows
+**Input.** Trees labeled as in demo/main.stet, with one `]` forgotten.
+```stet
+trees = Tree.parse_all("""
+  [Ann ((a,b),c);
+  [Bo] ((a,b),c);
+  [Cy] (a,(b,c));
+  """)
+```
+**Right answer.** A `ParseError`. `[Bo]` is now a comment inside a comment, and NOTES.md says that those are refused. The same slip is refused when no comment follows it, and so is `[a [b] c] (a,b);`.
+
+**What it did.** It returned two trees, without Ann's. Their consensus is `(a,b,c);`, with nothing in `left_out`, where the three give `((a,b)2,c);`. Each later tree's index is also one too low. Inside a tree, the slip loses leaves: `((a[&x=1,b[&x=2]),c,d);` is read as `(a,c,d);`.
+
+### Bug 2: `prune` takes minutes on 4,000 leaves, if it puts a category back
+**Input.** Three experts agree on 20 categories of 200 items, and differ on where five of them go.
+```stet
+var text = """
+  (((((((((((((((F,B),(G,D)),H),I),J),K),L),((M,A),C)),N),O),P),Q),R),(S,E)),T);
+  ((((((((((((((F,(G,E)),(H,B)),I),J),K),(L,D)),M),N),O),P),(Q,A)),(R,C)),S),T);
+  ((((((((((((((F,G),H),(I,E)),J),K),(L,B)),(M,C)),N),(O,D)),(P,A)),Q),R),S),T);
+  """
+for c in "ABCDEFGHIJKLMNOPQRST".chars {
+  text = text.replace("{c}", "({List.filled_by(200, i => "{c.lower_ascii()}{i}").join(",")})")
+}
+
+pruning = concord.prune(Tree.parse_all(text))
+```
+**Right answer.** The same pruning, in seconds. README.md gives the cost as the work of `wanderers` for each step, and a fresh count for each agreed group. Here there are 204 steps and about 30 agreed groups, `wanderers` takes 3 ms, and restricting the trees and building a consensus takes 4 ms. That comes to under 30 s.
+
+**What it did.** It took 110 s, to remove four categories and put back B's 200 leaves. Categories of 50 took 2 s and of 100 took 14 s, so doubling them costs about eight times as much. Such trees are rare: 2 of the 600 sets put a category back.
+
+### Bug 3: `prune` takes minutes over one step, if it removes a large category
+**Input.** Two trees that differ only in where they put one category, such as "other".
+```stet
+other = "({List.filled_by(50_000, i => "x{i}").join(",")})"
+trees = Tree.parse_all("((((((a,{other}),b),c),d),e),f); (((((a,b),c),d),e),(f,{other}));")
+pruning = concord.prune(trees)
+```
+**Right answer.** The same pruning, in about a second. It has one step, and ends with a fully detailed consensus on six leaves, which is README.md's cheap case. `wanderers` takes 44 ms, and each removed leaf has the same cost and the same two homes, of one leaf each. Unlike in the first review's bug, no leaf is left out.
+
+**What it did.** It took 91 s, and 21 s with half as many leaves. Smaller categories do it too. Five trees of 20 categories of 1,000 items, three of which wander, took 134 s for two steps, where `wanderers` takes 43 ms.
+
+### Known gap, for the owner to decide
+This adds to gap 1 above. **`prune` can be slow even where only wanderers disagree.** Three copies of one fully detailed tree of 10,000 leaves, each with 100 more leaves placed at random, took 65 s. The consensus ends three groups short of fully detailed. README.md's column "Without unsure nodes" suggests a few seconds.
