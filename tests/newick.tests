@@ -36,6 +36,31 @@ test "nothing after a tree is silently dropped" {
   expect Tree.parse_all(each("(a,b)(c,d)", "(a,b); [ (c,d);")) fails _
 }
 
+test "a comment that lacks its `]` is refused, and doesn't swallow a tree" {
+  rest = " ((a,b),c); [Bo] ((a,b),c); [Cy] (a,(b,c));"
+  expect Tree.parse_all("[Ann" + rest) fails ParseError { line: 1, column: 1, .. }
+
+  trees = Tree.parse_all("[Ann]" + rest)
+  expect trees.size == 3 and concord.consensus(trees).newick() == "((a,b)2,c);"
+}
+
+test "a comment that isn't closed is refused at its `[`" {
+  (text, column) = each(
+    ("((a[&x=1,b[&x=2]),c,d);", 4),
+    ("[a [b] c] (a,b);", 1),
+    ("(a,b); [one [two]", 8),
+    ("(a,b); [one", 8),
+  )
+
+  expect refusal(text) == "1:{column} this comment isn't closed"
+  expect error_from(() => Tree.parse_all(text)) == error_from(() => Tree.parse(text))
+}
+
+test "a bracket in a quoted name is part of it, and a comment may hold any other mark" {
+  tree = Tree.parse("[Ann's; (first)] (('a[1',b),'c]');")
+  expect tree.leaves == ["a[1", "b", "c]"] and tree.groups() == [["a[1", "b"]]
+}
+
 test "several trees are read in order" {
   trees = Tree.parse_all("(a,(b,c));\n[second]\n((a,b),c)\n")
   expect trees.map(tree => "{tree}") == ["(a,(b,c));", "((a,b),c);"]
