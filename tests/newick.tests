@@ -207,3 +207,18 @@ test "a refusal points to the fault, in the text that the caller gave" (seed: u3
     expect is_after(error_from(() => Tree.parse_all(good + lead + fault)), good + lead)
   }
 }
+
+test "a comment that's left open anywhere is refused there, whatever follows it" (seed: u32) {
+  var rng = random.new(seed)
+  start = one_of(edit rng, ["", "\u{feff}"]) + one_of(edit rng, gaps)
+  (_, first) = written_tree(edit rng)
+  (_, second) = written_tree(edit rng)
+  pieces = first + second
+  for at in 0..=pieces.size {
+    (before, after) = (start + pieces[..at].join(""), pieces[at..].join(""))
+    text = before + one_of(edit rng, ["[", "[&x=1", "[it's (é,b):1;\n"]) + after
+    error = error_from(() => Tree.parse_all(text))
+    expect is_after(error, before) and error.message == "this comment isn't closed"
+    if at <= first.size { expect error_from(() => Tree.parse(text)) == error }
+  }
+}
