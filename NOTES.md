@@ -16,10 +16,11 @@ None.
 10. A pruning never removes a protected leaf, and never passes its limit.
 11. A percentage is always from 0 to 100, and it's the same whichever of two trees comes first.
 12. Going down a ranking, the percentage never falls.
+13. A comment that isn't closed never costs a tree or a leaf: the text is refused.
 
 ## Other rules
 - A tree from a tool that makes unrooted trees is read with the root where it was written.
-- Only plain Newick is read. A length of `NaN` or `Inf`, a comment inside a comment, and a byte order mark between trees are refused. Double quotes are part of a name, so `("a,b",c)` has three leaves.
+- Only plain Newick is read. A length of `NaN` or `Inf` is refused, and so is a byte order mark between trees. Double quotes are part of a name, so `("a,b",c)` has three leaves.
 - Names are compared and sorted by their bytes, so `Ant` and `ant` are different leaves, and an underscore in Newick stays an underscore.
 - In Newick, a name with a space or one of `()[]',:;` needs single quotes, and every leaf needs a name.
 - A node with one child adds no group.

@@ -58,7 +58,7 @@ pub fn Tree.parse(text: Str) -> Tree fails ParseError {
 
   newick.scanning(text, input => {
     tree = read_tree(edit input)
-    input.expect_end()
+    if newick.skip_gap(edit input) { input.expect_end() }
     tree
   })
 }
@@ -70,7 +70,7 @@ pub fn Tree.parse_all(text: Str) -> List<Tree> fails ParseError {
 
   newick.scanning(text, input => {
     var trees = List<Tree>()
-    while input.skip_to_token() is not none {
+    while newick.skip_gap(edit input) {
       decreases input.remaining()
 
       trees.push(read_tree(edit input))
@@ -83,7 +83,7 @@ pub fn Tree.parse_all(text: Str) -> List<Tree> fails ParseError {
 fn read_tree(edit input: scan.Scanner) -> Tree {
   claim if succeeds { input.remaining() < (old input).remaining() }
 
-  _ = input.skip_to_token()
+  _ = newick.skip_gap(edit input)
   start = input.offset()
   written = newick.read_tree(edit input)
   Tree.from_links(written.names, written.links) catch problem {

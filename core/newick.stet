@@ -13,12 +13,39 @@ pub data Written { names: List<Text>, links: Links }
 // mark, since a caller looks it up in the whole text. Its column doesn't, since editors hide it.
 pub fn scanning<T>(text: Str, read: fn(edit scan.Scanner) -> T fails scan.ParseError) -> T {
   byte_order_mark = "\u{feff}"
-  var input = scan.new(text, scan.Comments { open: "[", close: "]" })
+  var input = scan.new(text)
   _ = input.eat(byte_order_mark)
   read(edit input) catch error {
     shown = text.first_bytes(error.offset).trim_prefix(byte_order_mark)
     fail scan.ParseError { ..error, column: scan.position(shown, shown.size).column }
   }
+}
+
+const brackets = ascii_set("[]")
+
+// Skips spaces and comments, and returns whether anything follows them. The scanner's own comments
+// won't do, since one that lacks its `]` would run on to the next one's, over any trees between.
+pub fn skip_gap(edit input: scan.Scanner) -> Bool {
+  claim input.remaining() <= (old input).remaining()
+
+  while input.eat_token("[") {
+    invariant input.remaining() <= (old input).remaining()
+    decreases input.remaining()
+
+    start = input.offset() - 1
+    _ = input.eat_until_one_of(brackets)
+    if not input.eat("]") { fail input.error_at(start, "this comment isn't closed") }
+  }
+
+  not input.is_at_end()
+}
+
+// Skips spaces and comments, and then a mark if it comes next. Returns whether it did.
+fn eat_mark(edit input: scan.Scanner, mark: Str) -> Bool {
+  claim input.remaining() <= (old input).remaining()
+  claim if succeeds and result { input.remaining() + mark.size <= (old input).remaining() }
+
+  skip_gap(edit input) and input.eat(mark)
 }
 
 // Reads one tree, and the semicolon after it, which may be missing at the end of the text.
@@ -35,24 +62,24 @@ pub fn read_tree(edit input: scan.Scanner) -> Written {
     invariant links.leaf_parents.size == names.size and input.remaining() <= (old input).remaining()
     decreases input.remaining()
 
-    while input.eat_token("(") { open_node = links.add_node(open_node) }
+    while eat_mark(edit input, "(") { open_node = links.add_node(open_node) }
     name = read_name(edit input)
     if name.is_empty() { fail input.error("expected a leaf's name") }
     names.push(name)
     links.leaf_parents.push(open_node)
     skip_length(edit input)
 
-    while open_node != root and input.eat_token(")") {
+    while open_node != root and eat_mark(edit input, ")") {
       _ = read_name(edit input)
       skip_length(edit input)
       open_node = links.node_parents[open_node]
     }
 
     if open_node == root { break }
-    if not input.eat_token(",") { fail input.error("expected ',' or ')'") }
+    if not eat_mark(edit input, ",") { fail input.error("expected ',' or ')'") }
   }
 
-  if input.skip_to_token() is not none { input.expect_token(";") }
+  if skip_gap(edit input) { input.expect_token(";") }
   Written { names, links }
 }
 
@@ -61,7 +88,7 @@ fn read_name(edit input: scan.Scanner) -> Text {
   claim input.remaining() <= (old input).remaining()
   claim if succeeds and not result.is_empty() { input.remaining() < (old input).remaining() }
 
-  _ = input.skip_to_token()
+  _ = skip_gap(edit input)
   start = input.offset()
   if not input.eat("'") { return input.eat_chars_while(is_bare) }
 
@@ -79,8 +106,8 @@ fn read_name(edit input: scan.Scanner) -> Text {
 fn skip_length(edit input: scan.Scanner) {
   claim input.remaining() <= (old input).remaining()
 
-  if not input.eat_token(":") { return }
-  _ = input.skip_to_token()
+  if not eat_mark(edit input, ":") { return }
+  _ = skip_gap(edit input)
   start = input.offset()
   if input.eat_chars_while(is_bare).to_float() is none {
     fail input.error_at(start, "expected a branch length")
