@@ -33,10 +33,9 @@ test "with fewer than three common leaves, the percentage is 0" {
   check_pair("(a,b);", "(a,c);", distance: 0, percent: 0)
 }
 
-test "on more than 102 leaves, a distance of 1 rounds to 0%" {
-  (others, percent) = each((100, 1), (101, 0))
-  rest = model.leaf_names(others).join(",")
-  check_pair("((a,b),{rest});", "(a,b,{rest});", distance: 1, percent)
+test "a distance of 1 is 1%, even on more than 102 leaves, where it's nearer to 0%" {
+  rest = model.leaf_names(each(100, 101, 1000)).join(",")
+  check_pair("((a,b),{rest});", "(a,b,{rest});", distance: 1, percent: 1)
 }
 
 // Each place's index, distance and percentage.
@@ -79,4 +78,17 @@ test "places with the same percentage are still ranked by their counts" {
   rest = model.leaf_names(96).join(",")
   trees = Tree.parse_all("((a,b),(c,d),{rest}); ((a,b),c,d,{rest});")
   expect concord.rank(Tree.parse("(a,b,c,d,{rest});"), trees).rows() == [(1, 1, 1), (0, 2, 1)]
+}
+
+test "only a tree with the reference's groups is at 0%" {
+  rest = List.filled_by(101, number => "t{number}").join(",")
+  (first, second) = (Tree.parse("((a,b),{rest});"), Tree.parse("(a,b,{rest});"))
+  expect concord.rank(first, [second, first]).rows() == [(1, 0, 0), (0, 1, 1)]
+}
+
+test "a small total is 1%, however many trees it's spread over" {
+  odd = "(((((((((a,c),b),d),e),f),g),h),i),j);"
+  trees = Tree.parse_all(odd + "(((((((((a,b),c),d),e),f),g),h),i),j);".repeat(29))
+  expect concord.rank_by_agreement(trees).rows()
+    == List<(Int, Int, Int)>.filled_by(29, at => (at + 1, 2, 1)) + [(0, 58, 13)]
 }
