@@ -46,6 +46,7 @@ pub fn compare(first: Tree, second: Tree) -> Comparison fails Problem {
   }
 
   claim if succeeds { 0 <= result.percent <= 100 }
+  claim if succeeds { (result.percent == 0) == (result.distance == 0) }
   claim succeeds == has_common_leaf([first, second])
   claim if fails problem { problem.is_true_of_trees([first, second]) }
   claim if succeeds { are_left_out([first, second], result.left_out) }
@@ -122,7 +123,7 @@ pub fn rank(reference: Tree, trees: [Tree]) -> Ranking fails Problem {
     }
   }
 
-  claim if succeeds { percents_climb(result.places) }
+  claim if succeeds { percents_climb(result.places) and zeros_match(result.places) }
 
   aligned = align(trees + [reference])
   census = Census.of(aligned.shapes)
@@ -149,7 +150,7 @@ pub fn rank_by_agreement(trees: [Tree]) -> Ranking fails Problem {
     }
   }
 
-  claim if succeeds { percents_climb(result.places) }
+  claim if succeeds { percents_climb(result.places) and zeros_match(result.places) }
 
   aligned = align(trees)
   distances = Census.of(aligned.shapes).total_distances()
@@ -215,4 +216,9 @@ spec fn percents_climb(places: [Place]) -> Bool {
   every at, place in places {
     0 <= place.percent <= 100 and every before in 0..at { places[before].percent <= place.percent }
   }
+}
+
+// Whether each percentage is 0 exactly when its distance is.
+spec fn zeros_match(places: [Place]) -> Bool {
+  every place in places { (place.percent == 0) == (place.distance == 0) }
 }
