@@ -14,7 +14,7 @@ None.
 8. A pruning's consensus, and its every gain, cost and home, are what comes of taking the named leaves out of the trees and counting afresh.
 9. A pruning leaves no leaf out for nothing: putting any one back loses agreed groups. And no further allowed removal of one leaf, or of one agreed group, gains any.
 10. A pruning never removes a protected leaf, and never passes its limit.
-11. A percentage is always from 0 to 100, and it's the same whichever of two trees comes first.
+11. A percentage is 0 exactly when its distance is 0. It's always from 0 to 100, and it's the same whichever of two trees comes first.
 12. Going down a ranking, the percentage never falls.
 13. A comment that isn't closed never costs a tree or a leaf: the text is refused.
 
@@ -29,8 +29,8 @@ None.
 - A text may start with a byte order mark. A `ParseError` counts it in its byte `offset`, but not in its `column`.
 - `from_groups` ignores a set that's repeated, or has fewer than two leaves or all of them. If a clustering run stopped early, `from_merges` hangs the remaining clusters from the root.
 - `rank` counts the reference among the trees, so an empty list gives an empty ranking.
-- A percentage is the distance out of 2 × (n − 2), on n common leaves. In `rank_by_agreement` it's the total out of that much for each other tree. It's rounded to the nearest whole number, with halves going up, and it's 0 if there are fewer than three common leaves or no other tree.
-- Rankings go by the counts, even where the percentages are equal. On large trees, a distance above zero can round to 0%, and one below the greatest to 100%.
+- A percentage is the distance out of 2 × (n − 2), on n common leaves. In `rank_by_agreement` it's the total out of that much for each other tree. It's rounded to the nearest whole number, with halves going up, but to at least 1 if the distance is above zero. It's 0 if there are fewer than three common leaves or no other tree.
+- Rankings go by the counts, even where the percentages are equal. On large trees, a distance below the greatest can round to 100%.
 - Wanderers with equal gains are listed by name. Of removals with equal gains, the smallest wins, and then the first by name. If none gains anything, the removal is empty.
 - `best_removal` has no limit on its work. It only stops early once the remaining leaves are too few to do better.
 - Each step of a pruning is the first that's possible of: removing the allowed leaf that gains most, removing the allowed agreed group that gains most, and putting back the first removed leaf by name that gains zero or more. A removal has to gain something, and ties go to the smallest, then the first by name.

@@ -6,6 +6,7 @@ pub data Comparison {
   // The number of groups that are in just one of the trees (the Robinson-Foulds distance).
   distance: Int,
   // The distance as a whole percentage of the greatest possible, 2 × (n − 2) on n common leaves.
+  // It's 0 only if the distance is.
   percent: Int,
   // The number of groups that are in both.
   shared: Int,
@@ -86,14 +87,14 @@ fn unshared(shape: Shape, rival: Shape, shared: Int) -> Unshared {
 // A tree on n leaves has at most n - 2 groups, and two trees may share none.
 fn greatest_distance(leaf_count: Size) -> Int { 2 * max(leaf_count - 2, 0) }
 
-// Rounds to the nearest whole number, with halves going up. Where no distance is possible, it's 0.
+// Rounds to the nearest whole number, with halves going up, but only a distance of zero is 0.
 fn percent_of(distance: Int, greatest: i128) -> Int {
   proved require 0 <= distance <= greatest <= 1 << 120
-  claim 0 <= result <= 100
-  claim if greatest == 0 { result == 0 } else { rounds_to(result, 100 * distance, greatest) }
+  claim 0 <= result <= 100 and (result == 0) == (distance == 0)
+  claim if greatest > 0 { rounds_to(result, 100 * distance, greatest) }
 
-  if greatest == 0 { return 0 }
-  Int((200 * i128(distance) + greatest) / (2 * greatest))
+  if distance == 0 { return 0 }
+  max(Int((200 * i128(distance) + greatest) / (2 * greatest)), 1)
 }
 
 // Trees from the closest to the farthest. Those that tie stay in the order they were given.
@@ -104,7 +105,7 @@ pub data Place {
   index: Size,
   distance: Int,
   // The distance as a whole percentage of the greatest possible, which on n common leaves is
-  // 2 × (n − 2) for each tree that it was measured to.
+  // 2 × (n − 2) for each tree that it was measured to. It's 0 only if the distance is.
   percent: Int,
 }
 
@@ -164,7 +165,7 @@ pub fn rank_by_agreement(trees: [Tree]) -> Ranking fails Problem {
 
 fn closest_first(distances: [Int], greatest: i128) -> List<Place> {
   proved require greatest <= 1 << 120 and every distance in distances { 0 <= distance <= greatest }
-  claim is_ranking(result, distances.size) and percents_climb(result)
+  claim is_ranking(result, distances.size) and percents_climb(result) and zeros_match(result)
   claim every place in result { place.distance == distances[place.index] }
   claim every place in result { place.percent == percent_of(place.distance, greatest) }
 
@@ -206,8 +207,10 @@ spec fn is_percent(percent: Int, distance: Int, leaf_count: Int, other_trees: In
   rounds_to(percent, 100 * distance, 2 * (leaf_count - 2) * other_trees)
 }
 
-// Whether a fraction is at most a half below `whole`, or less than a half above it.
+// Whether a fraction is at most a half below `whole`, or less than a half above it. But one that's
+// between 0 and 1 always rounds to 1.
 spec fn rounds_to(whole: Int, numerator: Int, denominator: Int) -> Bool {
+  if 0 < numerator < denominator { return whole == 1 }
   -denominator <= 2 * (numerator - whole * denominator) < denominator
 }
 

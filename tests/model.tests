@@ -39,12 +39,13 @@ pub fn distance(first: Plain, second: Plain) -> Int {
 }
 
 // A distance, or the total of those to several trees, as a percentage of the greatest possible. It
-// tries each whole number, and takes the nearest, or the higher of two that are as near.
+// tries each whole number, and takes the nearest, or the higher of two that are as near. Where the
+// total is above zero, the percentage is at least 1.
 pub fn percent(total: Int, leaves: [Text], other_trees: Int) -> Int {
   if leaves.size < 3 or other_trees == 0 { return 0 }
   greatest = 2 * (leaves.size - 2) * other_trees
-  wholes = List.filled_by(101, whole => Int(whole))
-  wholes.min_by(whole => ((whole * greatest - 100 * total).abs(), -whole)) else panic("0 is one")
+  wholes = List.filled_by(101, whole => Int(whole)).filter(whole => total == 0 or whole >= 1)
+  wholes.min_by(whole => ((whole * greatest - 100 * total).abs(), -whole)) else panic("1 is one")
 }
 
 pub fn conflict(first: [Text], second: [Text]) -> Bool {
