@@ -1,0 +1,67 @@
+// Checks that a pruning's time goes by what the trees disagree on. Each limit comes from timing a
+// simpler job on the same trees, so it holds on a slow machine too.
+import concord { Home, Pruning, RemovedLeaf, Step, Tree }
+import tasks
+
+fn main() { an_expert_among_large_runs() }
+
+fn an_expert_among_large_runs() {
+  even = listed(10, "((((((a#,(x#,y#)),b#),c#),d#),e#),f#)")
+  odd = listed(10, "(((((a#,b#),c#),d#),e#),(f#,(x#,y#)))")
+  pairs = listed(25_000, "(p#,q#)")
+  runs = Tree.parse_all("({even},{pairs}); ({odd},{pairs});")
+  trees = List.filled_by(100, at => if at == 0 { Tree.parse("({even});") } else { runs[at % 2] })
+
+  found = as_fast_as_by_hand("an expert among large runs", trees, given => concord.prune(given))
+  check(found.left_out.size == 50_000 and found.agreed_before == 20 and found.agreed_after == 50)
+  check(found.steps == List.filled_by(10, block => removal(["x{block}", "y{block}"], 3)))
+  check(
+    found.removed == ["x", "y"].flat_map(letter => {
+      List.filled_by(10, block => torn("{letter}{block}", 4, "a{block}", "f{block}", 50))
+    })
+  )
+}
+
+// Asks about the trees, in about the time that it takes to cut them down to the first one's leaves
+// and ask about those.
+fn as_fast_as_by_hand<T: Copy + Owned, E: Copy>(
+  name: Str,
+  trees: [Tree],
+  ask: concurrent fn([Tree]) -> T fails E,
+) -> T {
+  start = Clock.monotonic()
+  _ = ask(trees.map(tree => tree.restricted_to(trees[0].leaves)))
+  in_time(name, (Clock.monotonic() - start) * 3, () => ask(trees))
+}
+
+// Fails if the call needs more than its time, and a second to spare.
+fn in_time<T: Copy + Owned, E: Copy>(
+  name: Str,
+  time: Duration,
+  call: concurrent fn() -> T fails E,
+) -> T {
+  (start, limit) = (Clock.monotonic(), time + 1s)
+  answer = tasks.isolated(limits: tasks.Limits { cpu: :total(limit) }, call) catch e {
+    panic("{name}, given {limit.ms()} ms: {e}")
+  }
+
+  Console.print("{name}: {(Clock.monotonic() - start).ms()} ms of {limit.ms()}")
+  answer
+}
+
+// Repeats a pattern, with each number in turn for its `#`.
+fn listed(count: Size, pattern: Str) -> Text {
+  List.filled_by(count, number => pattern.replace("#", "{number}")).join(",")
+}
+
+fn removal(leaves: [Text], gain: Int) -> Step { Step { action: :removed, leaves, gain } }
+
+// A leaf that has two neighbors, each in `tree_count` of the trees.
+fn torn(name: Str, cost: Int, first: Str, second: Str, tree_count: Size) -> RemovedLeaf {
+  homes = [Home { leaves: [first], tree_count }, Home { leaves: [second], tree_count }]
+  RemovedLeaf { name, cost, homes }
+}
+
+fn check(is_right: Bool) {
+  if not is_right { panic("that answer was wrong") }
+}
