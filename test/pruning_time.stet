@@ -1,9 +1,31 @@
 // Checks that a pruning's time goes by what the trees disagree on. Each limit comes from timing a
 // simpler job on the same trees, so it holds on a slow machine too.
 import concord { Home, Pruning, RemovedLeaf, Step, Tree }
+import random
 import tasks
 
-fn main() { an_expert_among_large_runs() }
+fn main() {
+  for seed in 0..4 { left_out_leaves_cost_little(seed) }
+  an_expert_among_large_runs()
+}
+
+// Every tree but the first has many more leaves, anywhere among the common ones.
+fn left_out_leaves_cost_little(seed: Size) {
+  var rng = random.new(seed)
+  trees = List.filled_by(rng.between(6, 12), which => {
+    var parts = List.filled_by(80, number => "n{number}")
+    for pack in 0..12 { hang(edit rng, edit parts, "(x{pack},y{pack})") }
+    for extra in 0..if which == 0 { 0 } else { 10 } {
+      hang(edit rng, edit parts, "({listed(1_000, "(o{extra}_#,n{extra}_#)")})")
+    }
+
+    Tree.parse(joined(seed, parts))
+  })
+
+  name = "left-out leaves {seed}"
+  _ = as_fast_as_by_hand("{name}, prune", trees, given => concord.prune(given))
+  _ = as_fast_as_by_hand("{name}, best_removal", trees, given => concord.best_removal(given, 2))
+}
 
 fn an_expert_among_large_runs() {
   even = listed(10, "((((((a#,(x#,y#)),b#),c#),d#),e#),f#)")
@@ -47,6 +69,28 @@ fn in_time<T: Copy + Owned, E: Copy>(
 
   Console.print("{name}: {(Clock.monotonic() - start).ms()} ms of {limit.ms()}")
   answer
+}
+
+// Joins some parts into a tree. The seed decides how, and whether it's deep and fully detailed.
+fn joined(seed: Size, parts: [Text]) -> Text {
+  var rng = random.new(seed), clusters = copy parts
+  (is_deep, most_children) = (seed % 2 == 0, if seed % 4 < 2 { 2 } else { 5 })
+  while clusters.size > 1 {
+    children = List.filled_by(min(rng.between(2, most_children), clusters.size), child => {
+      is_latest = is_deep and child == 0
+      clusters.swap_remove(if is_latest { clusters.size - 1 } else { rng.below(clusters.size) })
+    })
+
+    clusters.push("({children.join(",")})")
+  }
+
+  clusters[0]
+}
+
+// Puts a subtree beside one of the parts.
+fn hang(edit rng: random.Rng, edit parts: [Text], subtree: Str) {
+  edit host = parts[rng.below(parts.size)]
+  host = "({host},{subtree})"
 }
 
 // Repeats a pattern, with each number in turn for its `#`.
