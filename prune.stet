@@ -54,7 +54,15 @@ pub fn prune(
 
   claim if succeeds and align(trees) returns common {
     needed = threshold.trees_needed(trees.size)
-    pruner = Pruner { trees, needed, common: common.leaves, protected, max_leaves }
+    pruner = Pruner {
+      trees: proof_only(trees),
+      common: common.leaves,
+      shapes: common.shapes,
+      needed,
+      protected,
+      max_leaves,
+    }
+
     kept = result.consensus.tree.leaves
     pruner.are_steps(result.steps)
       and pruner.kept_after(result.steps) == kept
@@ -79,14 +87,22 @@ pub fn prune(
       and result.agreed_after >= result.agreed_before + Int(result.steps.size > 0)
   }
 
-  Aligned { leaves, left_out, .. } = align(trees)
+  Aligned { leaves, left_out, shapes } = align(trees)
   needed = threshold.trees_needed(trees.size)
   common = Set.of(leaves)
   for name in protected {
     if not common.has(name) { fail Problem.bad_protected_leaf(name) }
   }
 
-  pruner = Pruner { trees, needed, common: leaves, protected, max_leaves }
+  pruner = Pruner {
+    trees: proof_only(trees),
+    common: leaves,
+    shapes,
+    needed,
+    protected,
+    max_leaves,
+  }
+
   (steps, kept) = pruner.take_steps()
   proof removing_takes_each_name(leaves, kept)
   after = pruner.consensus_on(kept, left_out)
@@ -103,7 +119,17 @@ pub fn prune(
 
 // What stays the same through a pruning. Its methods take the leaves that are kept so far, in
 // ascending order.
-type Pruner { trees: [Tree], needed: Size, common: [Text], protected: [Text], max_leaves: Size? }
+type Pruner {
+  // Only claims can read the trees as they were given, so no step can spend time on the leaves that
+  // are left out.
+  trees: ProofOnly<List<Tree>>,
+  common: [Text],
+  // The trees on the common leaves.
+  shapes: [Shape],
+  needed: Size,
+  protected: [Text],
+  max_leaves: Size?,
+}
 
 // Returns the steps, and the leaves that are kept at the end.
 fn Pruner.take_steps(self) -> (List<Step>, List<Text>) {
@@ -258,7 +284,16 @@ fn Pruner.shapes_on(self, kept: [Text]) -> List<Shape> {
   proved require @can_count(kept)
   claim are_restricted(@trees, kept, result)
 
-  @trees.map(tree => tree.shape_on(kept))
+  proof if kept.size == @common.size { all_common_leaves_are_kept(self, kept) }
+  if kept.size == @common.size { return @shapes }
+
+  numbers = positions_among(@common, kept)
+  selected = @shapes.map(shape => shape.select(numbers))
+  prove every which, tree in @trees { tree.restricts_to(kept, selected[which]) } by {
+    selecting_restricts_further(tree, @common, @shapes[which], kept, numbers, selected[which])
+  }
+
+  selected
 }
 
 fn names_without(names: [Text], removed: [Text]) -> List<Text> {

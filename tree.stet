@@ -265,16 +265,26 @@ fn Tree.shape_on(self, names: [Text]) -> Shape {
   proof if names.size == @leaves.size { all_leaves_keep_the_shape(self, names) }
   if names.size == @leaves.size { return @shape }
 
+  @shape.select(positions_among(@leaves, names))
+}
+
+// Returns where some of these leaves are. Both lists have to be in ascending order.
+fn positions_among(leaves: [Text], names: [Text]) -> List<Size> {
+  proved require is_ascending(leaves) and is_ascending(names)
+  proved require every name in names { leaves.has(name) }
+  claim result.size == names.size
+  claim every at, found in result { found == number_of(leaves, names[at]) }
+
   var numbers = List<Size>()
-  for number, leaf in @leaves {
+  for number, leaf in leaves {
     invariant numbers.size <= names.size
-    invariant every at, found in numbers { found == number_of(@leaves, names[at]) }
-    invariant if numbers.size < names.size { number <= number_of(@leaves, names[numbers.size]) }
+    invariant every at, found in numbers { found == number_of(leaves, names[at]) }
+    invariant if numbers.size < names.size { number <= number_of(leaves, names[numbers.size]) }
 
     if numbers.size < names.size and names[numbers.size] == leaf { numbers.push(number) }
   }
 
-  @shape.select(numbers)
+  numbers
 }
 
 // Writes the tree in Newick. Equal trees give the same text.

@@ -2,16 +2,53 @@
 
 part of concord
 
-// Whether the threshold is over half, and these are some of the common leaves in ascending order.
+// Whether the threshold is over half, the shapes are those of the trees, and these are some of the
+// common leaves in ascending order.
 spec fn Pruner.can_count(self, kept: [Text]) -> Bool {
   @needed <= @trees.size < 2 * @needed
     and is_ascending(@common)
     and (every name in @common { is_common(@trees, name) })
+    and are_restricted(@trees, @common, @shapes)
     and is_ascending(kept)
     and every name in kept { @common.has(name) }
 }
 
 spec fn Pruner.can_keep(self, kept: [Text]) -> Bool { @can_count(kept) and kept.size > 0 }
+
+proof fn all_common_leaves_are_kept(pruner: Pruner, kept: [Text]) {
+  require pruner.can_count(kept), kept.size == pruner.common.size
+  claim kept == pruner.common
+
+  pigeonhole(kept, name => name, pruner.common)
+  same_members_sorted(kept, pruner.common, (a, b) => a < b)
+}
+
+proof fn selecting_restricts_further(
+  tree: Tree,
+  common: [Text],
+  shape: Shape,
+  kept: [Text],
+  numbers: [Int],
+  selected: Shape,
+) {
+  require tree.restricts_to(common, shape), selected.is_selection(shape, numbers)
+  require numbers.size == kept.size, numbers.all_distinct(number => number)
+  require every at, number in numbers { 0 <= number < common.size and common[number] == kept[at] }
+  claim tree.restricts_to(kept, selected)
+
+  prove every source in tree.shape.groups {
+    if tree.survives(source, kept) { tree.survives(source, common) }
+  }
+
+  prove every source in tree.shape.groups {
+    every group in shape.groups {
+      if tree.leaves_as(source, common, shape, group) {
+        (every at, number in numbers { shape.holds(group, number) == tree.holds(source, kept[at]) })
+          and shape.survives(group, numbers) == tree.survives(source, kept)
+      }
+    }
+  }
+}
 
 proof fn few_names_can_agree(pruner: Pruner, kept: [Text]) {
   require pruner.can_count(kept)
