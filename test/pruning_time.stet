@@ -7,6 +7,7 @@ import tasks
 fn main() {
   for seed in 0..4 { left_out_leaves_cost_little(seed) }
   an_expert_among_large_runs()
+  triples_that_agree()
 }
 
 // Every tree but the first has many more leaves, anywhere among the common ones.
@@ -42,6 +43,22 @@ fn an_expert_among_large_runs() {
       List.filled_by(10, block => torn("{letter}{block}", 4, "a{block}", "f{block}", 50))
     })
   )
+}
+
+fn triples_that_agree() {
+  for (first, second) in [("(a#,b#,c#)", "(a#,b#,c#)"), ("((a#,b#),c#)", "(a#,(b#,c#))")] {
+    rest = List.filled_by(9_990, at => "(a#,b#,c#)".replace("#", "{at + 10}")).join(",")
+    trees = Tree.parse_all("({listed(10, first)},{rest}); ({listed(10, second)},{rest});")
+    found = pruned_quickly("triples, from {first} and {second}", trees)
+    check(found.steps.is_empty() and found.agreed_before == 10_000 and found.agreed_after == 10_000)
+  }
+}
+
+// Prunes the trees, in the time of a hundred consensus trees.
+fn pruned_quickly(name: Str, trees: [Tree]) -> Pruning {
+  start = Clock.monotonic()
+  _ = concord.consensus(trees)
+  in_time(name, (Clock.monotonic() - start) * 100, () => concord.prune(trees))
 }
 
 // Asks about the trees, in about the time that it takes to cut them down to the first one's leaves
