@@ -5,7 +5,11 @@ import random
 import tasks
 
 fn main() {
-  for seed in 0..4 { left_out_leaves_cost_little(seed) }
+  for seed in 0..4 {
+    left_out_leaves_cost_little(seed)
+    agreement_costs_little(seed)
+  }
+
   an_expert_among_large_runs()
   triples_that_agree()
 }
@@ -26,6 +30,32 @@ fn left_out_leaves_cost_little(seed: Size) {
   name = "left-out leaves {seed}"
   _ = as_fast_as_by_hand("{name}, prune", trees, given => concord.prune(given))
   _ = as_fast_as_by_hand("{name}, best_removal", trees, given => concord.best_removal(given, 2))
+}
+
+// The trees agree, apart from a few small groups, which each of them arranges in its own way.
+fn agreement_costs_little(seed: Size) {
+  var rng = random.new(seed)
+  steady = List.filled_by(5_000, number => if rng.chance(0.5) {
+    "n{number}"
+  } else {
+    "(a{number},b{number},c{number})"
+  })
+
+  for (tree_count, unsure_count) in [(2, 0), (2, 4), (7, 4)] {
+    unsure = List.filled_by(unsure_count, _ => rng.below(steady.size))
+    trees = List.filled_by(tree_count, _ => {
+      var parts = copy steady
+      for at in unsure {
+        small = ["u{at}", "v{at}", "w{at}", "(x{at},y{at})", "z{at}"]
+        parts[at] = joined(if rng.chance(0.5) { at } else { rng.below(1_000) }, small)
+      }
+
+      Tree.parse(joined(seed, parts))
+    })
+
+    name = "agreement {seed}, {tree_count} trees, {unsure_count} unsure"
+    check(pruned_quickly(name, trees).removed.all(leaf => leaf.name >= "u"))
+  }
 }
 
 fn an_expert_among_large_runs() {
