@@ -28,6 +28,7 @@ import ./core/agreement { Mask, agreed_masks, agreed_on, all_but, few_groups_fit
 import ./core/assembly
 import ./core/census { Census }
 import ./core/conflicts
+import ./core/disputes
 import ./core/gains
 import ./core/links { Links, root, root_is_above }
 import ./core/merging

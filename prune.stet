@@ -185,33 +185,41 @@ fn Pruner.group_removal(self, kept: [Text]) -> Step? {
   proved require @can_keep(kept)
   claim if result is some(step) { @is_best_group(kept, step) } else { @no_group_gains(kept) }
 
-  protected = Set.of(@protected)
   so_far = @consensus_on(kept, [])
   tree = so_far.tree
-  agreed = tree.group_count()
+  groups = @groups_to_try(so_far)
   var best = Step { action: :removed, leaves: [], gain: 0 }
-  for at, group in tree.shape.groups {
+  for tried, at in groups {
     invariant best.gain > 0 or (best.gain == 0 and best.leaves.is_empty())
     invariant if best.gain > 0 { @is_removal(kept, best) and @is_agreed(kept, best.leaves) }
-    invariant every done in 0..at {
-      @has_tried(kept, best, tree.list_of(tree.shape.groups[done]))
+    invariant every done in 0..tried {
+      @has_tried(kept, best, tree.list_of(tree.shape.groups[groups[done]]))
     }
 
     proof groups_are_agreed(self, so_far, at)
-    proof large_removals_gain_little(self, kept, tree.list_of(group))
-    most_groups = kept.size - group.size() - 2  // What a fully detailed tree on the rest has.
-    if not @has_room(kept, group.size()) or most_groups <= agreed { continue }
-
-    leaves = tree.names_in(group)
-    proof a_group_has_one_list(tree, group, leaves)
-    if leaves.any(leaf => protected.has(leaf)) { continue }
-
-    gain = @count_agreed(names_without(kept, leaves)) - agreed
+    leaves = tree.names_in(tree.shape.groups[at])
+    proof a_group_has_one_list(tree, tree.shape.groups[at], leaves)
+    gain = @count_agreed(names_without(kept, leaves)) - tree.group_count()
     if best.is_beaten_by(leaves, gain) { best = Step { action: :removed, leaves, gain } }
   }
 
   proof agreed_are_groups(self, so_far)
   if best.gain > 0 { best } else { none }
+}
+
+// Returns the positions of the agreed groups whose removal is allowed, and may gain something.
+fn Pruner.groups_to_try(self, so_far: Consensus) -> List<Size> {
+  (kept, shape) = (so_far.tree.leaves, so_far.tree.shape)
+  protected = Set.of(@protected)
+  protection = shape.bounds(shape.order.map(leaf => Size(protected.has(kept[leaf]))))
+  allowed = List<Size>.filled_by(shape.groups.size, at => at).filter(at => {
+    proof large_removals_gain_little(self, kept, so_far.tree.list_of(shape.groups[at]))
+    size = shape.groups[at].size()
+    most_groups = kept.size - size - 2  // What a fully detailed tree on the rest has.
+    @has_room(kept, size) and protection[at].high == 0 and most_groups > shape.groups.size
+  })
+
+  disputes.promising(@shapes_on(kept), @needed, shape, allowed)
 }
 
 fn Step.is_beaten_by(self, leaves: [Text], gain: Int) -> Bool {

@@ -16,13 +16,7 @@ pub fn count(shape: Shape, rival: Shape) -> Int {
   // them. A group that fits the rival is made of whole children of one node, and those children are
   // now neighbors.
   lined_up = rival.select(shape.order)
-  var positions = List<Size>.filled(lined_up.order.size, 0)
-  for position, leaf in lined_up.order {
-    invariant every done in 0..position { positions[lined_up.order[done]] == done }
-
-    positions[leaf] = position
-  }
-
+  positions = lined_up.positions()
   bridges = bridges_in(lined_up)
   var conflicting = 0
   for at, bounds in shape.bounds(positions) {

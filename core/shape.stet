@@ -15,6 +15,12 @@ pub data Span { start: Size, end: Size } where start <= end
 
 pub fn Span.size(self) -> Size { @end - @start }
 
+// Returns the positions that are in both spans.
+pub fn Span.overlap(self, other: Span) -> Span {
+  end = min(@end, other.end)
+  Span { start: min(max(@start, other.start), end), end }
+}
+
 // A shape has only one form for each family of groups, so `==` ignores the order of children.
 pub type Shape {
   // The leaves, with each node's children in the order of their lowest leaves.
@@ -107,6 +113,21 @@ pub fn Shape.leaves_in(self, group: Span) -> [Size] {
   @order[group.start..group.end]
 }
 
+// Returns the position of each leaf.
+pub fn Shape.positions(self) -> List<Size> {
+  claim result.size == @order.size
+  claim every leaf, position in result { position == position_in(@order, leaf) }
+
+  var positions = List<Size>.filled(@order.size, 0)
+  for position, leaf in @order {
+    invariant every done in 0..position { positions[@order[done]] == done }
+
+    positions[leaf] = position
+  }
+
+  positions
+}
+
 // Returns the tree as links, in which the group at position i is node i + 1.
 pub fn Shape.links(self) -> Links {
   claim result.is_valid() and @has_links(result)
@@ -191,6 +212,18 @@ pub fn Shape.bounds(self, numbers: [Size]) -> List<Bounds> {
 
   proof bounds_reach_each_leaf(self, of_groups, links, numbers)
   of_groups
+}
+
+// Returns where each group's leaves are in another shape, if they're all together there.
+pub fn Shape.runs_in(self, other: Shape) -> List<Span?> {
+  proved require @order.size == other.order.size
+
+  positions = other.positions()
+  bounds = @bounds(@order.map(leaf => positions[leaf]))
+  List.filled_by(@groups.size, at => {
+    run = Span { start: bounds[at].low, end: bounds[at].high + 1 }
+    if run.size() == @groups[at].size() { run } else { none }
+  })
 }
 
 // Whether both bounds are among the numbers at a group's positions.
