@@ -209,17 +209,50 @@ fn Pruner.group_removal(self, kept: [Text]) -> Step? {
 
 // Returns the positions of the agreed groups whose removal is allowed, and may gain something.
 fn Pruner.groups_to_try(self, so_far: Consensus) -> List<Size> {
+  spec tree = so_far.tree
+  proved require @can_keep(tree.leaves) and so_far.is_true_of(@trees, @needed)
+  proved require tree.shape.groups.size == @agreed(tree.leaves)
+  claim every at in result {
+    at < tree.shape.groups.size and @allows(tree.leaves, tree.list_of(tree.shape.groups[at]))
+  }
+
+  claim every at, group in tree.shape.groups {
+    result.has(at) or @is_useless(tree.leaves, tree.list_of(group))
+  }
+
   (kept, shape) = (so_far.tree.leaves, so_far.tree.shape)
   protected = Set.of(@protected)
-  protection = shape.bounds(shape.order.map(leaf => Size(protected.has(kept[leaf]))))
-  allowed = List<Size>.filled_by(shape.groups.size, at => at).filter(at => {
-    proof large_removals_gain_little(self, kept, so_far.tree.list_of(shape.groups[at]))
+  marks = shape.order.map(leaf => Size(protected.has(kept[leaf])))
+  var allowed = List<Size>()
+  for at, marked in shape.bounds(marks) {
+    invariant every done in allowed {
+      done < at and @allows(kept, tree.list_of(shape.groups[done]))
+    }
+
+    invariant every done in 0..at {
+      allowed.has(done) or @is_useless(kept, tree.list_of(shape.groups[done]))
+    }
+
+    proof groups_are_agreed(self, so_far, at)
+    proof marks_show_protection(tree, shape.groups[at], @protected, marks, marked)
+    proof large_removals_gain_little(self, kept, tree.list_of(shape.groups[at]))
     size = shape.groups[at].size()
     most_groups = kept.size - size - 2  // What a fully detailed tree on the rest has.
-    @has_room(kept, size) and protection[at].high == 0 and most_groups > shape.groups.size
-  })
+    if @has_room(kept, size) and marked.high == 0 and most_groups > shape.groups.size {
+      allowed.push(at)
+    }
+  }
 
-  disputes.promising(@shapes_on(kept), @needed, shape, allowed)
+  shapes = @shapes_on(kept)
+  prove every group in shape.groups {
+    @removal_gain(kept, tree.list_of(group)) + @agreed(kept)
+      == removal.agreed_without(shapes, @needed, shape.leaves_in(group))
+  } by {
+    names_have_their_numbers(kept)
+    removal_goes_by_name(@trees, kept, shapes, @needed, tree.list_of(group), shape.leaves_in(group))
+  }
+
+  disputes.promising(shapes, @needed, shape, allowed)
 }
 
 fn Step.is_beaten_by(self, leaves: [Text], gain: Int) -> Bool {

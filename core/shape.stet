@@ -217,13 +217,33 @@ pub fn Shape.bounds(self, numbers: [Size]) -> List<Bounds> {
 // Returns where each group's leaves are in another shape, if they're all together there.
 pub fn Shape.runs_in(self, other: Shape) -> List<Span?> {
   proved require @order.size == other.order.size
+  claim @has_runs(result, other)
 
   positions = other.positions()
-  bounds = @bounds(@order.map(leaf => positions[leaf]))
-  List.filled_by(@groups.size, at => {
-    run = Span { start: bounds[at].low, end: bounds[at].high + 1 }
-    if run.size() == @groups[at].size() { run } else { none }
-  })
+  numbers = @order.map(leaf => positions[leaf])
+  var runs = List<Span?>()
+  for at, bounds in @bounds(numbers) {
+    invariant runs.size == at and every done, found in runs {
+      if found is some(span) { @matches(@groups[done], other, span) }
+    }
+
+    run = Span { start: bounds.low, end: bounds.high + 1 }
+    if run.size() == @groups[at].size() {
+      proof a_full_run_matches(self, @groups[at], other, run)
+      runs.push(run)
+    } else {
+      runs.push(none)
+    }
+  }
+
+  runs
+}
+
+// Whether each run that's given has just the leaves of its group.
+pub spec fn Shape.has_runs(self, runs: [Span?], other: Shape) -> Bool {
+  runs.size == @groups.size and every at, run in runs {
+    if run is some(span) { @matches(@groups[at], other, span) }
+  }
 }
 
 // Whether both bounds are among the numbers at a group's positions.

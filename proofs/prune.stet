@@ -149,7 +149,33 @@ proof fn large_removals_gain_little(pruner: Pruner, kept: [Text], leaves: [Text]
   few_names_can_agree(pruner, leaves_but(kept, leaves))
 }
 
-// Whether removing these leaves is ruled out, or gains nothing, or is no better than `best`.
+proof fn marks_show_protection(
+  tree: Tree,
+  group: Span,
+  protected: [Text],
+  marks: [Size],
+  marked: shape.Bounds,
+) {
+  require marks.size == tree.leaves.size, group.end <= marks.size
+  require every position, leaf in tree.shape.order {
+    marks[position] == Int(protected.has(tree.leaves[leaf]))
+  }
+
+  require marked.are_drawn_from(marks, group), marked.take_in(marks, group)
+  claim (marked.high == 0) == every name in tree.list_of(group) { not protected.has(name) }
+
+  names_have_their_numbers(tree.leaves)
+  prove every position, leaf in tree.shape.order {
+    group.covers(position) == tree.list_of(group).has(tree.leaves[leaf])
+  }
+}
+
+// Whether removing these leaves is ruled out, or gains nothing.
+spec fn Pruner.is_useless(self, kept: [Text], leaves: [Text]) -> Bool {
+  not @allows(kept, leaves) or @removal_gain(kept, leaves) <= 0
+}
+
+// Whether removing these leaves is useless, or no better than `best`.
 spec fn Pruner.has_tried(self, kept: [Text], best: Step, leaves: [Text]) -> Bool {
-  not @allows(kept, leaves) or @removal_gain(kept, leaves) <= 0 or @is_as_good(kept, best, leaves)
+  @is_useless(kept, leaves) or @is_as_good(kept, best, leaves)
 }

@@ -60,3 +60,17 @@ proof fn bounds_reach_each_leaf(shape: Shape, bounds: [Bounds], links: Links, nu
     bounds_grow_upward(bounds, links, links.leaf_parents[leaf], at + 1)
   }
 }
+
+proof fn a_full_run_matches(shape: Shape, group: Span, other: Shape, run: Span) {
+  require shape.order.size == other.order.size, group.end <= shape.order.size
+  require run.size() == group.size(),
+    every leaf in shape.leaves_in(group) { other.holds(run, leaf) }
+  claim shape.matches(group, other, run)
+
+  pigeonhole_in_range(
+    shape.leaves_in(group),
+    leaf => position_in(other.order, leaf),
+    run.start,
+    run.end,
+  )
+}
