@@ -12,6 +12,7 @@ fn main() {
 
   an_expert_among_large_runs()
   triples_that_agree()
+  one_large_category()
 }
 
 // Every tree but the first has many more leaves, anywhere among the common ones.
@@ -82,6 +83,16 @@ fn triples_that_agree() {
     found = pruned_quickly("triples, from {first} and {second}", trees)
     check(found.steps.is_empty() and found.agreed_before == 10_000 and found.agreed_after == 10_000)
   }
+}
+
+fn one_large_category() {
+  other = "({listed(50_000, "x#")})"
+  trees = Tree.parse_all("((((((a,{other}),b),c),d),e),f); (((((a,b),c),d),e),(f,{other}));")
+  found = pruned_quickly("one large category", trees)
+  names = Tree.parse(other).leaves
+  check(found.steps == [removal(names, 3)] and found.agreed_before == 1 and found.agreed_after == 4)
+  check(found.consensus.newick() == "(((((a,b)2,c)2,d)2,e)2,f);")
+  check(found.removed == names.map(name => torn(name, 4, "a", "f", 1)))
 }
 
 // Prunes the trees, in the time of a hundred consensus trees.
