@@ -8,6 +8,7 @@ fn main() {
   for seed in 0..4 {
     left_out_leaves_cost_little(seed)
     agreement_costs_little(seed)
+    removed_leaves_cost_little(seed)
   }
 
   an_expert_among_large_runs()
@@ -57,6 +58,31 @@ fn agreement_costs_little(seed: Size) {
     name = "agreement {seed}, {tree_count} trees, {unsure_count} unsure"
     check(pruned_quickly(name, trees).removed.all(leaf => leaf.name >= "u"))
   }
+}
+
+// Three trees have a large category, in two places, and each arranges it in its own way. The fourth
+// breaks it up, and strings each piece along one branch.
+fn removed_leaves_cost_little(seed: Size) {
+  var rng = random.new(seed)
+  items = List.filled_by(10_000, number => "x{number}")
+  trees = List.filled_by(4, which => {
+    var parts = List.filled_by(300, number => "n{number}"), order = copy items
+    rng.shuffle(edit order)
+    if which < 3 {
+      var place = random.stream(seed, which % 2)
+      hang(edit place, edit parts, joined(seed + which, order))
+    } else {
+      for piece in order.chunks(2_000) {
+        edit host = parts[rng.below(parts.size)]
+        host = "{"(".repeat(piece.size)}{host},{piece.join("),")})"
+      }
+    }
+
+    Tree.parse(joined(seed, parts))
+  })
+
+  found = pruned_quickly("removed leaves {seed}", trees)
+  check(found.removed.map(leaf => leaf.name) == items.sorted())
 }
 
 fn an_expert_among_large_runs() {
