@@ -1,6 +1,6 @@
 // Checks that a pruning's time goes by what the trees disagree on. Each limit comes from timing a
 // simpler job on the same trees, so it holds on a slow machine too.
-import concord { Home, Pruning, RemovedLeaf, Step, Tree }
+import concord { Home, Pruning, RemovedLeaf, Step, Threshold, Tree }
 import random
 import tasks
 
@@ -60,15 +60,16 @@ fn agreement_costs_little(seed: Size) {
   }
 }
 
-// Three trees have a large category, in two places, and each arranges it in its own way. The fourth
-// breaks it up, and strings each piece along one branch.
+// Four trees have a large category, two in each of two places, and each arranges it in its own way.
+// The fifth breaks it up, and strings each piece along one branch. Four trees have to agree, so
+// it's in the way wherever the fifth has it, and none of it is put back.
 fn removed_leaves_cost_little(seed: Size) {
   var rng = random.new(seed)
   items = List.filled_by(10_000, number => "x{number}")
-  trees = List.filled_by(4, which => {
+  trees = List.filled_by(5, which => {
     var parts = List.filled_by(300, number => "n{number}"), order = copy items
     rng.shuffle(edit order)
-    if which < 3 {
+    if which < 4 {
       var place = random.stream(seed, which % 2)
       hang(edit place, edit parts, joined(seed + which, order))
     } else {
@@ -81,7 +82,7 @@ fn removed_leaves_cost_little(seed: Size) {
     Tree.parse(joined(seed, parts))
   })
 
-  found = pruned_quickly("removed leaves {seed}", trees)
+  found = pruned_quickly("removed leaves {seed}", trees, :at_least(4))
   check(found.removed.map(leaf => leaf.name) == items.sorted())
 }
 
@@ -122,10 +123,10 @@ fn one_large_category() {
 }
 
 // Prunes the trees, in the time of a hundred consensus trees.
-fn pruned_quickly(name: Str, trees: [Tree]) -> Pruning {
+fn pruned_quickly(name: Str, trees: [Tree], threshold: Threshold = :majority) -> Pruning {
   start = Clock.monotonic()
   _ = concord.consensus(trees)
-  in_time(name, (Clock.monotonic() - start) * 100, () => concord.prune(trees))
+  in_time(name, (Clock.monotonic() - start) * 100, () => concord.prune(trees, threshold))
 }
 
 // Asks about the trees, in about the time that it takes to cut them down to the first one's leaves
