@@ -38,6 +38,7 @@ import ./core/removal
 import ./core/shape {
   Shape, Span, group_is_proper, has_one_form, matching_is_same_leaves, same_leaves, support,
 }
+import ./core/twins
 
 // Why a question about several trees has no answer.
 pub type Problem =

@@ -111,7 +111,7 @@ pub fn prune(
     agreed_before: pruner.count_agreed(leaves),
     agreed_after,
     steps,
-    removed: names_without(leaves, kept).map(name => pruner.report(kept, name, agreed_after)),
+    removed: pruner.reports(kept, agreed_after),
     consensus: after,
     left_out,
   }
@@ -243,6 +243,8 @@ fn Pruner.groups_to_try(self, so_far: Consensus) -> List<Size> {
     }
   }
 
+  if allowed.is_empty() { return [] }
+
   shapes = @shapes_on(kept)
   prove every group in shape.groups {
     @removal_gain(kept, tree.list_of(group)) + @agreed(kept)
@@ -266,8 +268,13 @@ fn Pruner.leaf_return(self, kept: [Text]) -> Step? {
   proved require @can_keep(kept)
   claim if result is some(step) { @is_first_return(kept, step) } else { @each_return_loses(kept) }
 
+  removed = names_without(@common, kept)
+  if removed.is_empty() { return none }
+
   agreed = @count_agreed(kept)
-  for name in names_without(@common, kept) {
+  for at, twin in @first_twins(kept, removed) {
+    if twin < at { continue }
+    name = removed[at]
     gain = @count_agreed(@with_leaves(kept, [name])) - agreed
     if gain >= 0 { return Step { action: :put_back, leaves: [name], gain } }
   }
@@ -275,7 +282,20 @@ fn Pruner.leaf_return(self, kept: [Text]) -> Step? {
   none
 }
 
-// Returns a removed leaf's cost and homes. `agreed` is the number of agreed groups without it.
+// Returns each removed leaf's cost and homes. `agreed` is the number of agreed groups without them.
+fn Pruner.reports(self, kept: [Text], agreed: Size) -> List<RemovedLeaf> {
+  removed = names_without(@common, kept)
+  var reports = List<RemovedLeaf>()
+  for at, twin in @first_twins(kept, removed) {
+    name = removed[at]
+    reports.push(
+      if twin < at { RemovedLeaf { ..reports[twin], name } } else { @report(kept, name, agreed) }
+    )
+  }
+
+  reports
+}
+
 fn Pruner.report(self, kept: [Text], name: Text, agreed: Size) -> RemovedLeaf {
   proved require @can_keep(kept) and agreed == @agreed(kept)
   proved require @common.has(name) and not kept.has(name)
@@ -283,6 +303,14 @@ fn Pruner.report(self, kept: [Text], name: Text, agreed: Size) -> RemovedLeaf {
 
   cost = agreed - @count_agreed(@with_leaves(kept, [name]))
   RemovedLeaf { name, cost, homes: @homes_of(kept, name) }
+}
+
+// For each removed leaf, returns the position of the first that sits where it does in every tree,
+// and so has the same cost and homes.
+fn Pruner.first_twins(self, kept: [Text], removed: [Text]) -> List<Size> {
+  if removed.is_empty() { return [] }
+
+  twins.firsts(@shapes, positions_among(@common, kept), positions_among(@common, removed))
 }
 
 // Whether the limit lets this many more leaves be removed.

@@ -37,8 +37,6 @@ pub fn promising(shapes: [Shape], needed: Size, tree: Shape, candidates: [Size])
       or agreed_without(shapes, needed, tree.leaves_in(tree.groups[at])) <= tree.groups.size
   }
 
-  if candidates.is_empty() { return [] }
-
   var rng = random.new(0)
   weights = List<Weight>.filled_by(tree.order.size, _ => 1 + rng.below(1 << 62))
   rivals = shapes.map(shape => Rival.of(shape, tree, weights))

@@ -241,6 +241,21 @@ pub fn rivals_with_packs(edit rng: random.Rng, leaves: [Text], count: Int) -> Li
   trees
 }
 
+// Variations on one deep tree, in which a category wanders. Each tree arranges it in its own way,
+// and some take it apart.
+pub fn rivals_with_category(edit rng: random.Rng, leaves: [Text], count: Int) -> List<Plain> {
+  base = deep_tree(edit rng, leaves)
+  category = rng.sample(leaves, leaves.size / 3)
+  List.filled_by(count, _ => {
+    var tree = with_pack_moved(edit rng, base, category)
+    if rng.chance(0.3) {
+      for leaf in category { tree = with_leaf_moved(edit rng, tree, leaf) }
+    }
+
+    tree
+  })
+}
+
 // A chain of small trees, of one to three leaves each.
 fn deep_tree(edit rng: random.Rng, leaves: [Text]) -> Plain {
   var order = copy leaves, sets = List<List<Text>>(), start = 0

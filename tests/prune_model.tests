@@ -65,6 +65,21 @@ test "a pruning of few or many leaves and trees agrees with the model" (seed: u3
   _ = any_question(edit rng, rng.between(1, 24), rng.between(1, 8)).check_against_model()
 }
 
+test "prunings of a category, whole or scattered, agree with the model" {
+  set_time_limit(120s)
+  var rng = random.new(1), scattered = 0
+  for _ in 0..400 {
+    tree_count = rng.between(2, 6)
+    trees = model.rivals_with_category(edit rng, model.leaf_names(rng.between(12, 20)), tree_count)
+    needed = rng.between(tree_count / 2 + 1, tree_count)
+    removed = Question { trees, needed, protected: [], limit: none }.check_against_model().removed
+    if 1 < Set.of(removed.map(leaf => leaf.homes)).size < removed.size { scattered += 1 }
+  }
+
+  // Often enough, some of the removed leaves share their homes, and others don't.
+  expect scattered >= 20
+}
+
 test "a caller who takes the leaves out finds nothing more to gain" (seed: u32) {
   set_time_limit(120s)
   var rng = random.new(seed)
