@@ -22,6 +22,7 @@ part proofs/consensus
 part proofs/wanderers
 part proofs/prune
 part proofs/homes
+part proofs/twins
 
 import scan
 import ./core/agreement { Mask, agreed_masks, agreed_on, all_but, few_groups_fit, masks_of }

@@ -273,6 +273,8 @@ fn Pruner.leaf_return(self, kept: [Text]) -> Step? {
 
   agreed = @count_agreed(kept)
   for at, twin in @first_twins(kept, removed) {
+    invariant every done in 0..at { @return_gain(kept, removed[done]) < 0 }
+
     if twin < at { continue }
     name = removed[at]
     gain = @count_agreed(@with_leaves(kept, [name])) - agreed
@@ -284,13 +286,23 @@ fn Pruner.leaf_return(self, kept: [Text]) -> Step? {
 
 // Returns each removed leaf's cost and homes. `agreed` is the number of agreed groups without them.
 fn Pruner.reports(self, kept: [Text], agreed: Size) -> List<RemovedLeaf> {
+  proved require @can_keep(kept) and agreed == @agreed(kept)
+  claim result.map(leaf => leaf.name) == leaves_but(@common, kept)
+  claim every leaf in result { @is_report(kept, leaf) }
+
   removed = names_without(@common, kept)
   var reports = List<RemovedLeaf>()
   for at, twin in @first_twins(kept, removed) {
-    name = removed[at]
-    reports.push(
-      if twin < at { RemovedLeaf { ..reports[twin], name } } else { @report(kept, name, agreed) }
-    )
+    invariant reports.size == at
+      and every done, leaf in reports { leaf.name == removed[done] and @is_report(kept, leaf) }
+
+    if twin == at {
+      reports.push(@report(kept, removed[at], agreed))
+    } else {
+      leaf = RemovedLeaf { ..reports[twin], name: removed[at] }
+      proof twins_share_a_report(self, kept, reports[twin], leaf)
+      reports.push(leaf)
+    }
   }
 
   reports
@@ -308,9 +320,22 @@ fn Pruner.report(self, kept: [Text], name: Text, agreed: Size) -> RemovedLeaf {
 // For each removed leaf, returns the position of the first that sits where it does in every tree,
 // and so has the same cost and homes.
 fn Pruner.first_twins(self, kept: [Text], removed: [Text]) -> List<Size> {
+  proved require @can_keep(kept) and removed == leaves_but(@common, kept)
+  claim result.size == removed.size and every at, twin in result {
+    twin == at or (twin < at and @are_twins(kept, removed[at], removed[twin]))
+  }
+
   if removed.is_empty() { return [] }
 
-  twins.firsts(@shapes, positions_among(@common, kept), positions_among(@common, removed))
+  (inside, outside) = (positions_among(@common, kept), positions_among(@common, removed))
+  firsts = twins.firsts(@shapes, inside, outside)
+  prove every at, twin in firsts {
+    if twin < at { @are_twins(kept, removed[at], removed[twin]) }
+  } by {
+    twins_go_by_name(self, kept, inside, outside[at], outside[twin])
+  }
+
+  firsts
 }
 
 // Whether the limit lets this many more leaves be removed.

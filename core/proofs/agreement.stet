@@ -157,3 +157,76 @@ pub proof fn count_tells_a_group(mask: Mask) {
   held = range_list(0, mask.bits.size).filter(at => mask.has(at))
   prove held.size == mask.bits.count(bit => bit)
 }
+
+// A mask on the leaves `from`, as one on the same leaves in another order.
+spec fn Mask.reordered(self, from: [Int], to: [Int]) -> Mask {
+  opaque
+
+  claim result.bits.size == to.size
+  claim every at, leaf in to { result.has(at) == @has(from.find(leaf) else 0) }
+
+  Mask { bits: to.map(leaf => @has(from.find(leaf) else 0)) }
+}
+
+pub spec fn is_reordering(from: [Int], to: [Int]) -> Bool {
+  from.all_distinct(leaf => leaf)
+    and to.all_distinct(leaf => leaf)
+    and (every leaf in from { to.has(leaf) })
+    and every leaf in to { from.has(leaf) }
+}
+
+proof fn reordering_moves_a_mask(shape: Shape, group: Span, from: [Int], to: [Int]) {
+  require is_reordering(from, to)
+
+  spec before = mask_of(shape, group, from)
+  spec after = mask_of(shape, group, to)
+  claim before.reordered(from, to) == after and after.reordered(to, from) == before
+  claim if before.is_group() { after.is_group() }
+
+  masks_are_equal(before.reordered(from, to), after)
+  masks_are_equal(after.reordered(to, from), before)
+  prove every at, leaf in from {
+    moved = to.find(leaf) else 0
+    to[moved] == leaf and after.has(moved) == before.has(at)
+  }
+}
+
+proof fn reordering_loses_no_group(shapes: [Shape], needed: Int, from: [Int], to: [Int]) {
+  require is_reordering(from, to)
+  claim agreed_on(shapes, needed, from) <= agreed_on(shapes, needed, to)
+
+  (before, after) = (all_masks(shapes, from), all_masks(shapes, to))
+  prove every which, shape in shapes {
+    every at, mask in before[which] {
+      moved = mask.reordered(from, to)
+      after[which][at] == moved
+        and moved.reordered(to, from) == mask
+        and if mask.is_group() { moved.is_group() }
+    }
+  } by {
+    reordering_moves_a_mask(shape, shape.groups[at], from, to)
+  }
+
+  prove every mask in agreed_masks(before, needed) {
+    moved = mask.reordered(from, to)
+    is_agreed(after, needed, moved) and moved.reordered(to, from) == mask
+  } by {
+    prove every which, masks in before {
+      if masks.has(mask) { after[which].has(mask.reordered(from, to)) }
+    }
+  }
+
+  pigeonhole(
+    agreed_masks(before, needed),
+    mask => mask.reordered(from, to),
+    agreed_masks(after, needed),
+  )
+}
+
+pub proof fn leaves_agree_in_any_order(shapes: [Shape], needed: Int, a: [Int], b: [Int]) {
+  require is_reordering(a, b)
+  claim agreed_on(shapes, needed, a) == agreed_on(shapes, needed, b)
+
+  reordering_loses_no_group(shapes, needed, a, b)
+  reordering_loses_no_group(shapes, needed, b, a)
+}
