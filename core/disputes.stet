@@ -40,7 +40,6 @@ pub fn promising(shapes: [Shape], needed: Size, tree: Shape, candidates: [Size])
   var rng = random.new(0)
   weights = List<Weight>.filled_by(tree.order.size, _ => 1 + rng.below(1 << 62))
   rivals = shapes.map(shape => Rival.of(shape, tree, weights))
-  prove are_rivals(rivals, shapes, tree, weights)
   prove every group in tree.groups {
     if is_hopeless(rivals, needed, tree, group, weights) {
       agreed_without(shapes, needed, tree.leaves_in(group)) <= tree.groups.size
@@ -63,9 +62,6 @@ fn Rival.of(shape: Shape, tree: Shape, weights: [Weight]) -> Rival {
   var disputed = List<Span>()
   for at, run in shape.runs_in(tree) {
     invariant every group in disputed { group.end <= shape.order.size }
-    invariant every group in shape.groups[..at] {
-      disputed.has(group) or any same in tree.groups { shape.matches(group, tree, same) }
-    }
 
     if not (run is some(span) and agreed.has(span)) { disputed.push(shape.groups[at]) }
   }
@@ -157,7 +153,6 @@ fn running_totals(shape: Shape, weights: [Weight]) -> List<i128> {
   proved require weights.size == shape.order.size
   claim are_totals(result, shape, weights)
 
-  proof nothing_is_before_the_start(shape, weights)
   var totals = List<i128>.filled(shape.order.size + 1, 0)
   for position, leaf in shape.order {
     invariant totals.size == shape.order.size + 1 and every end in 0..position + 1 {

@@ -44,6 +44,7 @@ pub fn firsts(shapes: [Shape], kept: [Size], removed: [Size]) -> List<Size> {
         and stands_in_for(shape, kept, removed[twin], removed[at])
     }
   } by {
+    // Each stands in for the other.
     one_spot_makes_twins(shape, kept, spots[which][at], removed[at], removed[twin])
     one_spot_makes_twins(shape, kept, spots[which][at], removed[twin], removed[at])
   }
@@ -61,7 +62,6 @@ fn spots_in(shape: Shape, kept: [Size], removed: [Size]) -> List<Spot> {
 
   // For each node, the nearest at or above it that has a kept leaf.
   var anchors: List<Size> = [root]
-  prove shape.holds(shape.span_of(root), kept[0])
   for node in 1..counts.size {
     invariant anchors.size == node
       and every done, anchor in anchors { is_anchor(shape, kept, shape.span_of(done), anchor) }
@@ -108,7 +108,6 @@ fn count_kept(shape: Shape, kept: [Size]) -> List<Size> {
   // How many kept leaves are before each position.
   var before = List<Size>.filled(shape.order.size + 1, 0)
   for position, leaf in shape.order {
-    invariant before.size == shape.order.size + 1 and before[position] <= position
     invariant before[0] == 0 and are_totals(before, shape, kept, position)
 
     before[position + 1] = before[position] + Int(is_kept[leaf])

@@ -37,10 +37,6 @@ proof fn selecting_restricts_further(
   claim tree.restricts_to(kept, selected)
 
   prove every source in tree.shape.groups {
-    if tree.survives(source, kept) { tree.survives(source, common) }
-  }
-
-  prove every source in tree.shape.groups {
     every group in shape.groups {
       if tree.leaves_as(source, common, shape, group) {
         (every at, number in numbers { shape.holds(group, number) == tree.holds(source, kept[at]) })

@@ -22,15 +22,8 @@ proof fn a_return_goes_by_number(pruner: Pruner, kept: [Text], numbers: [Int], l
 
   names_have_their_numbers(pruner.common)
   sorted = numbers_in(pruner.common, names)
-  prove are_numbers(sorted, pruner.common, names)
   agreed_goes_by_name(pruner.trees, pruner.common, pruner.shapes, pruner.needed, names, sorted)
-  prove every number in numbers + [leaf] { sorted.has(number) } by {
-    prove names.has(pruner.common[number])
-  }
-
-  prove every number in sorted { (numbers + [leaf]).has(number) } by {
-    prove names.has(pruner.common[number])
-  }
+  prove every number in numbers + [leaf] { sorted.has(number) }
 
   agreement.leaves_agree_in_any_order(pruner.shapes, pruner.needed, sorted, numbers + [leaf])
 }
@@ -47,24 +40,6 @@ proof fn nearness_goes_by_number(
   require tree.restricts_to(common, shape), are_numbers(numbers, common, kept)
   require 0 <= leaf < common.size, 0 <= other < common.size, not numbers.has(leaf)
   claim tree.is_near(common[leaf], kept, common[other]) == is_near_in(shape, numbers, leaf, other)
-
-  prove every source in tree.shape.groups {
-    if tree.holds(source, common[leaf])
-        and (any name in kept { tree.holds(source, name) })
-        and not tree.holds(source, common[other]) {
-      tree.survives(source, common)
-    }
-  }
-
-  prove every source in tree.shape.groups {
-    every group in shape.groups {
-      if tree.leaves_as(source, common, shape, group) {
-        twins.has_kept(shape, group, numbers) == any name in kept { tree.holds(source, name) }
-      }
-    }
-  } by {
-    prove every at, number in numbers { shape.holds(group, number) == tree.holds(source, kept[at]) }
-  }
 }
 
 spec fn is_near_in(shape: Shape, kept: [Int], leaf: Int, other: Int) -> Bool {
@@ -110,6 +85,7 @@ proof fn twins_go_by_name(pruner: Pruner, kept: [Text], numbers: [Int], a: Int, 
 
   claim pruner.are_twins(kept, common[a], common[b])
 
+  // With the returned leaf last in both lists, the two sets of masks are the same.
   a_return_goes_by_number(pruner, kept, numbers, a)
   a_return_goes_by_number(pruner, kept, numbers, b)
   twins.twins_agree_alike(pruner.shapes, pruner.needed, numbers, a, b)

@@ -182,13 +182,6 @@ proof fn reordering_moves_a_mask(shape: Shape, group: Span, from: [Int], to: [In
   spec after = mask_of(shape, group, to)
   claim before.reordered(from, to) == after and after.reordered(to, from) == before
   claim if before.is_group() { after.is_group() }
-
-  masks_are_equal(before.reordered(from, to), after)
-  masks_are_equal(after.reordered(to, from), before)
-  prove every at, leaf in from {
-    moved = to.find(leaf) else 0
-    to[moved] == leaf and after.has(moved) == before.has(at)
-  }
 }
 
 proof fn reordering_loses_no_group(shapes: [Shape], needed: Int, from: [Int], to: [Int]) {
@@ -227,6 +220,7 @@ pub proof fn leaves_agree_in_any_order(shapes: [Shape], needed: Int, a: [Int], b
   require is_reordering(a, b)
   claim agreed_on(shapes, needed, a) == agreed_on(shapes, needed, b)
 
+  // Neither order has more than the other.
   reordering_loses_no_group(shapes, needed, a, b)
   reordering_loses_no_group(shapes, needed, b, a)
 }

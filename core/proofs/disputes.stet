@@ -27,11 +27,6 @@ spec fn are_totals(totals: [Int], shape: Shape, weights: [Int]) -> Bool {
     }
 }
 
-proof fn nothing_is_before_the_start(shape: Shape, weights: [Int]) {
-  require weights.size == shape.order.size
-  claim weight_before(shape, 0, weights) == 0
-}
-
 proof fn each_position_adds_its_leaf(shape: Shape, position: Int, weights: [Int]) {
   require weights.size == shape.order.size, 0 <= position < shape.order.size
   claim weight_before(shape, position + 1, weights)
@@ -179,9 +174,6 @@ proof fn new_masks_are_disputed(
   if masks_of(rival.shape, rest).find(mask) is some(at) {
     group = rival.shape.groups[at]
     same_masks_weigh_the_same(owner, source, rival.shape, group, tree, removed, rest, weights)
-    prove every i, agreed in tree.groups { not rival.shape.matches(group, tree, agreed) } by {
-      masks_are_equal(masks_of(tree, rest)[i], mask)
-    }
   }
 }
 
@@ -225,7 +217,6 @@ proof fn hopeless_removals_gain_nothing(
   claim agreed_without(shapes, needed, tree.leaves_in(removed)) <= tree.groups.size
 
   rest = others(tree.order.size, tree.leaves_in(removed))
-  prove is_rest(rest, tree, removed)
   (trees, known) = (all_masks(shapes, rest), masks_of(tree, rest))
   prove every which, owner in shapes {
     every at, mask in trees[which] {
@@ -241,10 +232,10 @@ proof fn hopeless_removals_gain_nothing(
       new_masks_are_disputed(rival, owner, source, tree, removed, rest, weights)
     }
 
-    prove sharers(rivals, weight, tree, removed, weights) < needed
     prove trees.count(masks => masks.has(mask)) <= sharers(rivals, weight, tree, removed, weights)
   }
 
+  // So each agreed group is what's left of one of the tree's.
   prove every mask in agreed_masks(trees, needed) { known.has(mask) }
   pigeonhole(agreed_masks(trees, needed), mask => mask, known)
 }

@@ -101,39 +101,12 @@ proof fn anchors_give_the_spot(
   require is_core(shape, kept, anchor, spot.node), spot.is_above == (spot.node != anchor)
   claim spot.is_of(shape, kept, leaf)
 
-  (around, core) = (shape.span_of(anchor), shape.span_of(spot.node))
-  prove shape.holds(around, leaf)
-  prove every node in 0..shape.groups.size + 1 {
-    if has_kept(shape, shape.span_of(node), kept) {
-      shape.holds(shape.span_of(node), leaf) == around.is_within(shape.span_of(node))
-    }
-  }
-
-  prove every at, group in shape.groups {
-    if has_kept(shape, group, kept) {
-      shape.holds(group, leaf) == around.is_within(group)
-        and if core.is_within(group) and not around.is_within(group) {
-          have_same_kept(shape, group, core, kept)
-        }
-    }
-  } by {
-    prove group == shape.span_of(at + 1)
-  }
-
-  prove has_kept(shape, core, kept)
-  prove if spot.is_above { not around.is_within(core) }
+  prove shape.holds(shape.span_of(anchor), leaf)
 }
 
 proof fn one_spot_makes_twins(shape: Shape, kept: [Int], spot: Spot, a: Int, b: Int) {
   require spot.is_of(shape, kept, a), spot.is_of(shape, kept, b)
   claim stands_in_for(shape, kept, b, a)
-
-  prove every at, group in shape.groups {
-    if has_kept(shape, group, kept) { has_match(shape, kept, group, shape.holds(group, a), b) }
-  } by {
-    prove group == shape.span_of(at + 1)
-    cases spot.is_above and have_same_kept(shape, group, shape.span_of(spot.node), kept)
-  }
 }
 
 proof fn twins_make_the_same_masks(shape: Shape, kept: [Int], a: Int, b: Int) {
@@ -147,14 +120,11 @@ proof fn twins_make_the_same_masks(shape: Shape, kept: [Int], a: Int, b: Int) {
     if mask.is_group() { theirs.has(mask) }
   } by {
     group = shape.groups[at]
-    prove has_kept(shape, group, kept)
     prove every node in 0..shape.groups.size + 1 {
       if have_same_kept(shape, group, shape.span_of(node), kept)
           and shape.holds(shape.span_of(node), b) == shape.holds(group, a) {
         node > 0 and theirs[node - 1] == mask
       }
-    } by {
-      masks_are_equal(mask_of(shape, shape.span_of(node), kept + [b]), mask)
     }
   }
 }
