@@ -1,4 +1,5 @@
 # Reviews
+Of the bugs below, only the second review's bug 2 is still open, and it now takes seconds at the size given. README.md says what a pruning costs today.
 
 ## 2027-01-09, of e2bd5d1
 One bug, which is about time. No wrong answer or panic was found. Everything was tried from an importing program, in an optimized build.

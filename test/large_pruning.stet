@@ -12,7 +12,7 @@ fn main() {
   _ = prune(Run { tree_count: 100, steady: 200, packs: 10, unsure: 0.1 })
   _ = prune(Run { tree_count: 100, steady: 200, packs: 10, pack_size: 2, unsure: 0.1 })
 
-  // These take minutes, so only slow/larger_pruning.sh runs them.
+  // These take half a minute even when optimized, so only slow/larger_pruning.sh runs them.
   if Env.args().is_empty() { return }
   _ = prune(Run { tree_count: 1000, steady: 200, packs: 10, unsure: 0.1 })
   _ = prune(Run { tree_count: 100, steady: 1000, packs: 50 })
