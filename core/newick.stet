@@ -62,7 +62,15 @@ pub fn read_tree(edit input: scan.Scanner) -> Written {
     invariant links.leaf_parents.size == names.size and input.remaining() <= (old input).remaining()
     decreases input.remaining()
 
-    while eat_mark(edit input, "(") { open_node = links.add_node(open_node) }
+    // The prover can find the inner loops' invariants by itself, but only by a long search.
+    spec unread = input.remaining()
+    while eat_mark(edit input, "(") {
+      invariant links.is_valid() and open_node < links.node_parents.size
+      invariant links.leaf_parents.size == names.size and input.remaining() <= unread
+
+      open_node = links.add_node(open_node)
+    }
+
     name = read_name(edit input)
     if name.is_empty() { fail input.error("expected a leaf's name") }
     names.push(name)
@@ -70,6 +78,8 @@ pub fn read_tree(edit input: scan.Scanner) -> Written {
     skip_length(edit input)
 
     while open_node != root and eat_mark(edit input, ")") {
+      invariant open_node < links.node_parents.size and input.remaining() < unread
+
       _ = read_name(edit input)
       skip_length(edit input)
       open_node = links.node_parents[open_node]
