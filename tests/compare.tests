@@ -36,6 +36,13 @@ test "a tree that's only less detailed doesn't conflict" {
   expect found.only_in_second == Unshared { conflicting: 1, compatible: 0 }
 }
 
+test "trees that differ only in where their root is are different" {
+  found = concord.compare(Tree.parse("((a,b),c,(d,e));"), Tree.parse("(a,b,(c,(d,e)));"))
+  expect found.shared == 1 and found.distance == 2 and found.percent == 33
+  expect found.only_in_first == Unshared { conflicting: 0, compatible: 1 }
+  expect found.only_in_second == Unshared { conflicting: 0, compatible: 1 }
+}
+
 test "conflicts agree with the model" (seed: u32) {
   var rng = random.new(seed)
   trees = model.rivals(edit rng, 2).map(tree => {

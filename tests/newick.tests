@@ -28,7 +28,29 @@ test refusal {
   "(a,b))"       => "1:6 expected `;`"
   "(a,'b)"       => "1:4 this quote is never closed"
   "(a:b,c)"      => "1:4 expected a branch length"
+  "(a:NaN,b);"   => "1:4 expected a branch length"
+  "(a:Inf,b);"   => "1:4 expected a branch length"
   " (a,(b,'a'))" => "1:2 in this tree, the leaf 'a' appears twice"
+}
+
+test "a byte order mark between trees is refused" {
+  error = error_from(() => Tree.parse_all("(a,b);\u{feff}(a,b);"))
+  expect error.line == 1 and error.column == 7 and error.message == "expected a leaf's name"
+}
+
+test "double quotes are part of a name" {
+  tree = Tree.parse(`("a,b",c);`)
+  expect tree.leaves == [`"a`, `b"`, "c"] and tree.groups().is_empty()
+}
+
+test "a name just after a group is its label, and not a leaf" {
+  expect rewritten("((a,b)c,d);") == "((a,b),d);"
+}
+
+test "names are told apart and sorted by their bytes" {
+  tree = Tree.parse("((ant,Ant),(a_b,'a b'));")
+  expect tree.leaves == ["Ant", "a b", "a_b", "ant"]
+  expect tree.newick() == "((Ant,ant),('a b',a_b));"
 }
 
 test "nothing after a tree is silently dropped" {

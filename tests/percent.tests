@@ -38,6 +38,17 @@ test "a distance of 1 is 1%, even on more than 102 leaves, where it's nearer to 
   check_pair("((a,b),{rest});", "(a,b,{rest});", distance: 1, percent: 1)
 }
 
+test "a distance just short of the greatest can be 100%" {
+  names = List.filled_by(103, number => "t{number}")
+  rising = Tree.parse("{"(".repeat(102)}t0,{names[1..].join("),")});")
+  falling = Tree.parse("{"(".repeat(101)}t102,t101,{names[..101].reversed().join("),")});")
+  expect rising.leaves.size == 103 and falling.leaves == rising.leaves
+  expect rising.group_count() == 101 and falling.group_count() == 100
+
+  found = concord.compare(rising, falling)
+  expect found.shared == 0 and found.distance == 201 and found.percent == 100
+}
+
 // Each place's index, distance and percentage.
 fn Ranking.rows(self) -> List<(Int, Int, Int)> {
   @places.map(place => (place.index, place.distance, place.percent))

@@ -71,6 +71,52 @@ test "a leaf is put back once it's no longer in the way" {
   expect found.removed == [torn("d", 2, "b", "c"), torn("g", 2, "b", "c")]
 }
 
+test "a return can gain" {
+  trees = Tree.parse_all("""
+    (f,(((a,((b,e),g)),c),d)); (b,((f,((e,(g,d)),c)),a)); (((f,(c,d)),a),(e,(b,g)));
+    """)
+  found = concord.prune(trees)
+  expect found.agreed_before == 1 and found.agreed_after == 3
+  expect found.steps == [removal(["b", "e", "g"], 1), put_back("b", 1)]
+  expect found.consensus.newick() == "((a,((c,d)2,f)2)2,b);"
+
+  homes = [home(["b"], 2), home(["d"], 1)]
+  expect found.removed
+    == [RemovedLeaf { name: "e", cost: 2, homes }, RemovedLeaf { name: "g", cost: 2, homes }]
+}
+
+test "a return makes room under the limit" {
+  trees = Tree.parse_all("""
+    (((c,a),(h,e)),(((d,g),b),f)); (((((h,(c,b)),e),(f,a)),d),g); (((d,(b,(h,c))),(f,g)),(a,e));
+    """)
+  found = concord.prune(trees, max_leaves: 3)
+  expect found.agreed_before == 1 and found.agreed_after == 3
+  expect found.steps == [removal(["b", "c", "h"], 1), put_back("b", 0), removal(["g"], 1)]
+  expect found.consensus.newick() == "((a,e)2,((b,d)2,f)2);"
+
+  homes_of_g = [home(["a", "b", "d", "e", "f"], 1), home(["d"], 1), home(["f"], 1)]
+  expect found.removed == [
+    RemovedLeaf { name: "c", cost: 2, homes: [home(["b"], 2), home(["a"], 1)] },
+    RemovedLeaf { name: "g", cost: 1, homes: homes_of_g },
+    RemovedLeaf { name: "h", cost: 2, homes: [home(["b"], 2), home(["e"], 1)] },
+  ]
+}
+
+test "protection and the limit each choose between two groups that tie" {
+  blocks = ["((((((a#,(x#,y#)),b#),c#),d#),e#),f#)", "(((((a#,b#),c#),d#),e#),(f#,(x#,y#)))"]
+  trees = blocks.map(block => Tree.parse("({block.replace("#", "1")},{block.replace("#", "2")});"))
+  prunings = [
+    (concord.prune(trees, protected: ["y1"]), 2),
+    (concord.prune(trees, max_leaves: 3), 1),
+  ]
+  for (found, block) in prunings {
+    pair: List<Text> = ["x{block}", "y{block}"]
+    expect found.agreed_before == 4 and found.agreed_after == 7
+    expect found.steps == [removal(pair, 3)]
+    expect found.removed == pair.map(name => torn(name, 4, "a{block}", "f{block}"))
+  }
+}
+
 test "a leaf that some tree lacks is left out, and doesn't count toward the limit" {
   found = concord.prune(Tree.parse_all(one_has_z), :unanimous, max_leaves: each(none, 1))
   expect found.agreed_before == 1 and found.agreed_after == 3
