@@ -47,64 +47,38 @@ pub fn consensus(trees: [Tree], threshold: Threshold = :majority) -> Consensus f
     are_common(trees, result.tree.leaves) and are_left_out(trees, result.left_out)
   }
 
-  // Each group that a caller reads has its true support, and that's enough for the threshold.
-  claim if succeeds {
-    every group in result.groups() {
-      group.support == support_among(trees, result.tree.leaves, group.leaves)
-        and threshold.is_met(group.support, trees.size)
-    }
-  }
-
-  // Its number of groups is the one that the claims about wandering leaves speak of.
-  claim if succeeds {
-    result.tree.group_count()
-      == agreed_among(trees, threshold.trees_needed(trees.size), result.tree.leaves)
-  }
-
-  // No group with enough support is missing.
-  claim every names: List<Text> {
-    if succeeds
-        and can_be_group(result.tree.leaves, names)
-        and threshold.is_met(support_among(trees, result.tree.leaves, names), trees.size) {
-      any group in result.groups() {
-        every leaf in result.tree.leaves { group.leaves.has(leaf) == names.has(leaf) }
-      }
-    }
-  }
-
-  claim if align(trees) returns common {
-    if succeeds {
-      assembly.has_true_supports(result.tree.shape, result.supports, common.shapes)
-    }
-  }
-
-  claim if threshold is :majority and align(trees) returns common {
-    succeeds and is_majority_tree(result.tree.shape, common.shapes)
-  }
+  // It has just the agreed groups, each with its true support.
+  claim if succeeds { result.is_true_of(trees, threshold.trees_needed(trees.size)) }
 
   // Nothing is made up: any two of its groups are found together in one of the trees.
-  claim if align(trees) returns common {
-    if succeeds {
-      assembly.has_only_seen_pairs(result.tree.shape, common.shapes)
-    }
-  }
+  claim if succeeds { result.tree.has_only_seen_pairs(trees) }
 
   Aligned { leaves, left_out, shapes } = align(trees)
   needed = threshold.trees_needed(trees.size)
+  found = Consensus.of(proof_only(trees), leaves, shapes, needed)
+  proof agreed_groups_meet(trees, found, needed)
+  Consensus { ..found, left_out }
+}
+
+// Builds the consensus of `shapes`, which are the trees on these leaves. The shapes all have the
+// same leaves, so it leaves none out.
+fn Consensus.of(
+  trees: ProofOnly<List<Tree>>,
+  take leaves: List<Text>,
+  shapes: [Shape],
+  needed: Size,
+) -> Consensus {
+  proved require leaves.size > 0 and is_ascending(leaves) and are_restricted(trees, leaves, shapes)
+  proved require needed <= shapes.size < 2 * needed
+  claim result.tree.leaves == leaves and result.is_true_of(trees, needed)
+
   assembled = assembly.assemble(shapes, needed)
   tree = Tree { leaves, shape: assembled.shape }
   proof names_have_true_supports(trees, shapes, tree)
   proof agreed_names_are_groups(trees, shapes, tree, needed)
   proof agreement.shape_counts_the_agreed(shapes, needed, tree.shape)
-  proof agreed_goes_by_name(
-    trees,
-    tree.leaves,
-    shapes,
-    needed,
-    tree.leaves,
-    range_list(0, tree.leaves.size),
-  )
-  Consensus { tree, left_out, supports: assembled.supports }
+  proof gains_go_by_name(trees, tree.leaves, shapes, needed)
+  Consensus { tree, left_out: [], supports: assembled.supports }
 }
 
 // Returns the agreed groups, in the order of `Tree.groups`.
@@ -147,14 +121,46 @@ spec fn Threshold.is_met(self, count: Int, tree_count: Int) -> Bool {
   }
 }
 
-// Whether the groups of `tree` are precisely those in more than half of the shapes.
-spec fn is_majority_tree(tree: Shape, shapes: [Shape]) -> Bool {
-  (every group in tree.groups { 2 * support(shapes, tree.leaves_in(group)) > shapes.size })
-    and every shape in shapes {
-      every group in shape.groups {
-        if 2 * support(shapes, shape.leaves_in(group)) > shapes.size {
-          tree.has_group(shape.leaves_in(group))
-        }
+// Whether its groups are just those that at least `needed` of the trees have on its leaves, each
+// with its true support. So it has as many as the claims about wandering leaves count as agreed.
+spec fn Consensus.is_true_of(self, trees: [Tree], needed: Int) -> Bool {
+  opaque
+
+  claim if result {
+    @tree.shape.groups.size == agreed_among(trees, needed, @tree.leaves)
+  }
+
+  (every at, group in @tree.shape.groups {
+    every names: List<Text> {
+      if @tree.lists(group, names) {
+        @supports[at] == support_among(trees, @tree.leaves, names) and @supports[at] >= needed
       }
     }
+  })
+    and (every names: List<Text> {
+      if can_be_group(@tree.leaves, names) and support_among(trees, @tree.leaves, names) >= needed {
+        any group in @tree.shape.groups { @tree.is_named(group, names) }
+      }
+    })
+    and @tree.shape.groups.size == agreed_among(trees, needed, @tree.leaves)
+}
+
+// Whether any two of the tree's groups are both in one of these trees, on its leaves.
+spec fn Tree.has_only_seen_pairs(self, trees: [Tree]) -> Bool {
+  every a in @shape.groups {
+    every b in @shape.groups {
+      any tree in trees {
+        tree.has_among(@leaves, @list_of(a)) and tree.has_among(@leaves, @list_of(b))
+      }
+    }
+  }
+}
+
+// The leaves of one of the tree's groups, in ascending order.
+spec fn Tree.list_of(self, group: Span) -> List<Text> {
+  opaque
+
+  claim @lists(group, result)
+
+  @leaves.filter(name => @holds(group, name))
 }

@@ -105,7 +105,7 @@ pub fn prune(
 
   (steps, kept) = pruner.take_steps()
   proof removing_takes_each_name(leaves, kept)
-  after = pruner.consensus_on(kept, left_out)
+  after = Consensus { ..pruner.consensus_on(kept), left_out }
   agreed_after = after.tree.group_count()
   Pruning {
     agreed_before: pruner.count_agreed(leaves),
@@ -185,7 +185,7 @@ fn Pruner.group_removal(self, kept: [Text]) -> Step? {
   proved require @can_keep(kept)
   claim if result is some(step) { @is_best_group(kept, step) } else { @no_group_gains(kept) }
 
-  so_far = @consensus_on(kept, [])
+  so_far = @consensus_on(kept)
   tree = so_far.tree
   groups = @groups_to_try(so_far)
   var best = Step { action: :removed, leaves: [], gain: 0 }
@@ -211,7 +211,6 @@ fn Pruner.group_removal(self, kept: [Text]) -> Step? {
 fn Pruner.groups_to_try(self, so_far: Consensus) -> List<Size> {
   spec tree = so_far.tree
   proved require @can_keep(tree.leaves) and so_far.is_true_of(@trees, @needed)
-  proved require tree.shape.groups.size == @agreed(tree.leaves)
   claim every at in result {
     at < tree.shape.groups.size and @allows(tree.leaves, tree.list_of(tree.shape.groups[at]))
   }
@@ -359,19 +358,11 @@ fn Pruner.count_agreed(self, kept: [Text]) -> Size {
   Census.of(shapes).count_agreed(@needed)
 }
 
-fn Pruner.consensus_on(self, kept: [Text], left_out: [Text]) -> Consensus {
+fn Pruner.consensus_on(self, kept: [Text]) -> Consensus {
   proved require @can_keep(kept)
-  claim result.tree.leaves == kept and result.left_out == left_out
-  claim result.tree.shape.groups.size == @agreed(kept) and result.is_true_of(@trees, @needed)
+  claim result.tree.leaves == kept and result.is_true_of(@trees, @needed)
 
-  shapes = @shapes_on(kept)
-  assembled = assembly.assemble(shapes, @needed)
-  tree = Tree { leaves: kept, shape: assembled.shape }
-  proof names_have_true_supports(@trees, shapes, tree)
-  proof agreed_names_are_groups(@trees, shapes, tree, @needed)
-  proof agreement.shape_counts_the_agreed(shapes, @needed, tree.shape)
-  proof gains_go_by_name(@trees, kept, shapes, @needed)
-  Consensus { tree, left_out, supports: assembled.supports }
+  Consensus.of(@trees, kept, @shapes_on(kept), @needed)
 }
 
 fn Pruner.shapes_on(self, kept: [Text]) -> List<Shape> {

@@ -30,25 +30,6 @@ spec fn Pruner.leaves_with(self, kept: [Text], returned: [Text]) -> List<Text> {
 // How many groups are agreed on just these leaves.
 spec fn Pruner.agreed(self, kept: [Text]) -> Int { agreed_among(@trees, @needed, kept) }
 
-// Whether its groups are just those that enough of the trees have on its leaves, each with its true
-// support.
-spec fn Consensus.is_true_of(self, trees: [Tree], needed: Int) -> Bool {
-  opaque
-
-  (every at, group in @tree.shape.groups {
-    every names: List<Text> {
-      if @tree.lists(group, names) {
-        @supports[at] == support_among(trees, @tree.leaves, names) and @supports[at] >= needed
-      }
-    }
-  })
-    and every names: List<Text> {
-      if can_be_group(@tree.leaves, names) and support_among(trees, @tree.leaves, names) >= needed {
-        any group in @tree.shape.groups { @tree.is_named(group, names) }
-      }
-    }
-}
-
 // Whether a pruning may keep just these leaves.
 spec fn Pruner.is_allowed(self, kept: [Text]) -> Bool {
   (every name in @protected { kept.has(name) })

@@ -24,9 +24,6 @@ pub fn assemble(shapes: [Shape], needed: Size) -> Assembly {
   claim has_true_supports(result.shape, result.supports, shapes)
   claim result.supports.all(count => count >= needed)
   claim has_all_agreed(result.shape, shapes, needed)
-  claim has_only_seen_pairs(result.shape, shapes) by {
-    agreed_groups_meet(result.shape, result.supports, shapes)
-  }
 
   var census = Census.of(shapes)
   agreed = largest_first(census, census.agreed(needed))
@@ -149,17 +146,6 @@ pub spec fn has_all_agreed(shape: Shape, shapes: [Shape], needed: Int) -> Bool {
     every group in source.groups {
       if support(shapes, source.leaves_in(group)) >= needed {
         shape.has_group(source.leaves_in(group))
-      }
-    }
-  }
-}
-
-// Whether any two groups of `tree` are both in one of the shapes.
-pub spec fn has_only_seen_pairs(tree: Shape, shapes: [Shape]) -> Bool {
-  every a in tree.groups {
-    every b in tree.groups {
-      any shape in shapes {
-        shape.has_group(tree.leaves_in(a)) and shape.has_group(tree.leaves_in(b))
       }
     }
   }

@@ -121,3 +121,27 @@ proof fn restricting_is_selecting(tree: Tree, names: [Text], shape: Shape) {
   require tree.restricts_to(names, shape)
   claim shape.is_selection(tree.shape, numbers_in(tree.leaves, names))
 }
+
+proof fn agreed_groups_meet(trees: [Tree], found: Consensus, needed: Int) {
+  spec tree = found.tree
+
+  require found.is_true_of(trees, needed), trees.size < 2 * needed
+
+  claim tree.has_only_seen_pairs(trees)
+
+  prove every a in tree.shape.groups {
+    every b in tree.shape.groups {
+      any source in trees {
+        source.has_among(tree.leaves, tree.list_of(a))
+          and source.has_among(tree.leaves, tree.list_of(b))
+      }
+    }
+  } by {
+    // Two majorities of the trees always have a tree in common.
+    counts_overlap(
+      trees,
+      source => source.has_among(tree.leaves, tree.list_of(a)),
+      source => source.has_among(tree.leaves, tree.list_of(b)),
+    )
+  }
+}

@@ -85,15 +85,6 @@ proof fn steps_make_progress(pruner: Pruner, kept: [Text], step: Step) {
   }
 }
 
-// The leaves of one of the tree's groups, in ascending order.
-spec fn Tree.list_of(self, group: Span) -> List<Text> {
-  opaque
-
-  claim @lists(group, result)
-
-  @leaves.filter(name => @holds(group, name))
-}
-
 proof fn a_group_has_one_list(tree: Tree, group: Span, names: [Text]) {
   require tree.lists(group, names)
   claim names == tree.list_of(group)

@@ -98,24 +98,3 @@ proof fn nodes_are_the_agreed_groups(
     node_is_its_group(census, agreed, links, tree, which, at, node_of(agreed, set))
   }
 }
-
-proof fn agreed_groups_meet(tree: Shape, supports: [Int], shapes: [Shape]) {
-  require has_true_supports(tree, supports, shapes)
-  require supports.all(count => 2 * count > shapes.size)
-  claim has_only_seen_pairs(tree, shapes)
-
-  prove every a in tree.groups {
-    every b in tree.groups {
-      any shape in shapes {
-        shape.has_group(tree.leaves_in(a)) and shape.has_group(tree.leaves_in(b))
-      }
-    }
-  } by {
-    // Two majorities of the shapes always have a shape in common.
-    counts_overlap(
-      shapes,
-      shape => shape.has_group(tree.leaves_in(a)),
-      shape => shape.has_group(tree.leaves_in(b)),
-    )
-  }
-}
