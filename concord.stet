@@ -12,7 +12,10 @@ part compare
 part consensus
 part wanderers
 part prune
-part homes
+part prune/pruner
+part prune/steps
+part prune/groups
+part prune/reports
 part terms
 part prune_terms
 part proofs/tree

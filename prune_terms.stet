@@ -165,3 +165,45 @@ spec fn Pruner.are_steps(self, steps: [Step]) -> Bool {
 spec fn Pruner.is_report(self, kept: [Text], leaf: RemovedLeaf) -> Bool {
   leaf.cost == -@return_gain(kept, leaf.name) and are_homes(leaf.homes, @trees, kept, leaf.name)
 }
+
+// A removed leaf's home in one tree. The groups that hold it and a kept leaf are nested, so the
+// smallest has just the leaves that are in all of them.
+spec fn Tree.home_of(self, name: Text, kept: [Text]) -> List<Text> {
+  opaque
+
+  claim if is_ascending(kept) { is_ascending(result) }
+  claim every other: Text {
+    result.has(other) == (kept.has(other) and @is_near(name, kept, other))
+  }
+
+  kept.filter(other => @is_near(name, kept, other))
+}
+
+spec fn Tree.is_near(self, name: Text, kept: [Text], other: Text) -> Bool {
+  every group in @shape.groups {
+    if @holds(group, name) and any leaf in kept { @holds(group, leaf) } { @holds(group, other) }
+  }
+}
+
+// Whether these are just the leaf's homes, each once with its true count, and in order.
+spec fn are_homes(homes: [Home], trees: [Tree], kept: [Text], name: Text) -> Bool {
+  opaque
+
+  (every home in homes {
+    home.tree_count > 0
+      and home.tree_count == trees.count(tree => tree.home_of(name, kept) == home.leaves)
+  })
+    and (every tree in trees {
+      any home in homes { home.leaves == tree.home_of(name, kept) }
+    })
+    and are_by_tree_count(homes)
+}
+
+spec fn are_by_tree_count(homes: [Home]) -> Bool {
+  every at, later in homes {
+    every before in 0..at {
+      homes[before].tree_count > later.tree_count
+        or (homes[before].tree_count == later.tree_count and homes[before].leaves < later.leaves)
+    }
+  }
+}

@@ -1,11 +1,39 @@
-// Where a removed leaf goes in each of the trees.
+// What a pruning says of each removed leaf: its cost, and where it goes in each of the trees.
 
 part of concord
 
-// With the trees restricted to the kept leaves and one removed leaf, `leaves` are the others in the
-// smallest group that holds that leaf, or all the kept ones if no group does. They're in ascending
-// order.
-pub data Home { leaves: List<Text>, tree_count: Size }
+// Returns each removed leaf's cost and homes. `agreed` is the number of agreed groups without them.
+fn Pruner.reports(self, kept: [Text], agreed: Size) -> List<RemovedLeaf> {
+  proved require @can_keep(kept) and agreed == @agreed(kept)
+  claim result.map(leaf => leaf.name) == leaves_but(@common, kept)
+  claim every leaf in result { @is_report(kept, leaf) }
+
+  removed = names_without(@common, kept)
+  var reports = List<RemovedLeaf>()
+  for at, twin in @first_twins(kept, removed) {
+    invariant reports.size == at
+      and every done, leaf in reports { leaf.name == removed[done] and @is_report(kept, leaf) }
+
+    if twin == at {
+      reports.push(@report(kept, removed[at], agreed))
+    } else {
+      leaf = RemovedLeaf { ..reports[twin], name: removed[at] }
+      proof twins_share_a_report(self, kept, reports[twin], leaf)
+      reports.push(leaf)
+    }
+  }
+
+  reports
+}
+
+fn Pruner.report(self, kept: [Text], name: Text, agreed: Size) -> RemovedLeaf {
+  proved require @can_keep(kept) and agreed == @agreed(kept)
+  proved require @common.has(name) and not kept.has(name)
+  claim result.name == name and @is_report(kept, result)
+
+  cost = agreed - @count_agreed(@with_leaves(kept, [name]))
+  RemovedLeaf { name, cost, homes: @homes_of(kept, name) }
+}
 
 // Returns each of a removed leaf's homes once, from the most trees, and then by name.
 fn Pruner.homes_of(self, kept: [Text], name: Text) -> List<Home> {
@@ -68,46 +96,4 @@ fn neighbors_in(shape: Shape, leaf: Size) -> List<Size> {
     else Span { start: 0, end: shape.order.size }
   proof last_group_is_the_smallest(shape, leaf, around)
   shape.leaves_in(around).filter(other => other != leaf).sorted()
-}
-
-// A removed leaf's home in one tree. The groups that hold it and a kept leaf are nested, so the
-// smallest has just the leaves that are in all of them.
-spec fn Tree.home_of(self, name: Text, kept: [Text]) -> List<Text> {
-  opaque
-
-  claim if is_ascending(kept) { is_ascending(result) }
-  claim every other: Text {
-    result.has(other) == (kept.has(other) and @is_near(name, kept, other))
-  }
-
-  kept.filter(other => @is_near(name, kept, other))
-}
-
-spec fn Tree.is_near(self, name: Text, kept: [Text], other: Text) -> Bool {
-  every group in @shape.groups {
-    if @holds(group, name) and any leaf in kept { @holds(group, leaf) } { @holds(group, other) }
-  }
-}
-
-// Whether these are just the leaf's homes, each once with its true count, and in order.
-spec fn are_homes(homes: [Home], trees: [Tree], kept: [Text], name: Text) -> Bool {
-  opaque
-
-  (every home in homes {
-    home.tree_count > 0
-      and home.tree_count == trees.count(tree => tree.home_of(name, kept) == home.leaves)
-  })
-    and (every tree in trees {
-      any home in homes { home.leaves == tree.home_of(name, kept) }
-    })
-    and are_by_tree_count(homes)
-}
-
-spec fn are_by_tree_count(homes: [Home]) -> Bool {
-  every at, later in homes {
-    every before in 0..at {
-      homes[before].tree_count > later.tree_count
-        or (homes[before].tree_count == later.tree_count and homes[before].leaves < later.leaves)
-    }
-  }
 }
