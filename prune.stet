@@ -49,33 +49,20 @@ pub fn prune(
 ) -> Pruning fails Problem {
   claim terminates
   claim never panics except ["deep recursion"]
-  claim succeeds
-    == (has_common_leaf(trees)
-      and threshold.suits(trees.size)
-      and every name in protected { is_common(trees, name) })
+  claim succeeds == can_prune(trees, threshold, protected)
   claim if fails problem { problem.is_true_of_protected(trees, threshold, protected) }
   claim if succeeds {
     are_left_out(trees, result.left_out) and result.consensus.left_out == result.left_out
   }
 
-  claim if succeeds and align(trees) returns common {
-    needed = threshold.trees_needed(trees.size)
-    pruner = Pruner {
-      trees: proof_only(trees),
-      common: common.leaves,
-      shapes: common.shapes,
-      needed,
-      protected,
-      max_leaves,
-    }
-
+  claim if succeeds and Pruner.new(trees, threshold, protected, max_leaves) returns pruner {
     kept = result.consensus.tree.leaves
     pruner.are_steps(result.steps)
       and pruner.kept_after(result.steps) == kept
       and pruner.is_finished(kept)
-      and result.agreed_before == agreed_among(trees, needed, common.leaves)
-      and result.agreed_after == agreed_among(trees, needed, kept)
-      and result.removed.map(leaf => leaf.name) == leaves_but(common.leaves, kept)
+      and result.agreed_before == pruner.agreed(pruner.common)
+      and result.agreed_after == pruner.agreed(kept)
+      and result.removed.map(leaf => leaf.name) == leaves_but(pruner.common, kept)
       and every leaf in result.removed { pruner.is_report(kept, leaf) }
   }
 
@@ -93,32 +80,17 @@ pub fn prune(
       and result.agreed_after >= result.agreed_before + Int(result.steps.size > 0)
   }
 
-  Aligned { leaves, left_out, shapes } = align(trees)
-  needed = threshold.trees_needed(trees.size)
-  common = Set.of(leaves)
-  for name in protected {
-    if not common.has(name) { fail Problem.bad_protected_leaf(name) }
-  }
-
-  pruner = Pruner {
-    trees: proof_only(trees),
-    common: leaves,
-    shapes,
-    needed,
-    protected,
-    max_leaves,
-  }
-
+  pruner = Pruner.new(trees, threshold, protected, max_leaves)
   (steps, kept) = pruner.take_steps()
-  proof removing_takes_each_name(leaves, kept)
-  after = Consensus { ..pruner.consensus_on(kept), left_out }
+  proof removing_takes_each_name(pruner.common, kept)
+  after = Consensus { ..pruner.consensus_on(kept), left_out: pruner.left_out }
   agreed_after = after.tree.group_count()
   Pruning {
-    agreed_before: pruner.count_agreed(leaves),
+    agreed_before: pruner.count_agreed(pruner.common),
     agreed_after,
     steps,
     removed: pruner.reports(kept, agreed_after),
     consensus: after,
-    left_out,
+    left_out: pruner.left_out,
   }
 }

@@ -3,6 +3,12 @@
 
 part of concord
 
+spec fn can_prune(trees: [Tree], threshold: Threshold, protected: [Text]) -> Bool {
+  has_common_leaf(trees)
+    and threshold.suits(trees.size)
+    and every name in protected { is_common(trees, name) }
+}
+
 spec fn leaves_but(names: [Text], removed: [Text]) -> List<Text> {
   opaque
 
@@ -31,13 +37,13 @@ spec fn Pruner.leaves_with(self, kept: [Text], returned: [Text]) -> List<Text> {
 spec fn Pruner.agreed(self, kept: [Text]) -> Int { agreed_among(@trees, @needed, kept) }
 
 // Whether a pruning may keep just these leaves.
-spec fn Pruner.is_allowed(self, kept: [Text]) -> Bool {
+spec fn Pruner.may_keep_only(self, kept: [Text]) -> Bool {
   (every name in @protected { kept.has(name) })
     and if @max_leaves is some(limit) { @common.size - kept.size <= limit }
 }
 
 // Whether these leaves may be removed as well.
-spec fn Pruner.allows(self, kept: [Text], leaves: [Text]) -> Bool {
+spec fn Pruner.may_remove(self, kept: [Text], leaves: [Text]) -> Bool {
   is_ascending(leaves)
     and (every name in leaves { kept.has(name) and not @protected.has(name) })
     and if @max_leaves is some(limit) { @common.size - kept.size + leaves.size <= limit }
@@ -54,7 +60,7 @@ spec fn Pruner.return_gain(self, kept: [Text], name: Text) -> Int {
 // Whether a step is an allowed removal, with its true gain, and that's above zero.
 spec fn Pruner.is_removal(self, kept: [Text], step: Step) -> Bool {
   step.action is :removed
-    and @allows(kept, step.leaves)
+    and @may_remove(kept, step.leaves)
     and step.gain == @removal_gain(kept, step.leaves)
     and step.gain > 0
 }
@@ -81,7 +87,7 @@ spec fn Pruner.is_as_good(self, kept: [Text], step: Step, leaves: [Text]) -> Boo
 spec fn Pruner.is_best_leaf(self, kept: [Text], step: Step) -> Bool {
   @is_removal(kept, step) and step.leaves.size == 1 and every name in kept {
     gain = @removal_gain(kept, [name])
-    if @allows(kept, [name]) {
+    if @may_remove(kept, [name]) {
       step.gain > gain or (step.gain == gain and step.leaves[0] <= name)
     }
   }
@@ -89,7 +95,7 @@ spec fn Pruner.is_best_leaf(self, kept: [Text], step: Step) -> Bool {
 
 spec fn Pruner.no_leaf_gains(self, kept: [Text]) -> Bool {
   every name in kept {
-    if @allows(kept, [name]) { @removal_gain(kept, [name]) <= 0 }
+    if @may_remove(kept, [name]) { @removal_gain(kept, [name]) <= 0 }
   }
 }
 
@@ -102,13 +108,13 @@ spec fn Pruner.is_agreed(self, kept: [Text], leaves: [Text]) -> Bool {
 
 spec fn Pruner.is_best_group(self, kept: [Text], step: Step) -> Bool {
   @is_removal(kept, step) and @is_agreed(kept, step.leaves) and every leaves: List<Text> {
-    if @is_agreed(kept, leaves) and @allows(kept, leaves) { @is_as_good(kept, step, leaves) }
+    if @is_agreed(kept, leaves) and @may_remove(kept, leaves) { @is_as_good(kept, step, leaves) }
   }
 }
 
 spec fn Pruner.no_group_gains(self, kept: [Text]) -> Bool {
   every leaves: List<Text> {
-    if @is_agreed(kept, leaves) and @allows(kept, leaves) { @removal_gain(kept, leaves) <= 0 }
+    if @is_agreed(kept, leaves) and @may_remove(kept, leaves) { @removal_gain(kept, leaves) <= 0 }
   }
 }
 
@@ -158,7 +164,7 @@ spec fn Pruner.are_steps(self, steps: [Step]) -> Bool {
   opaque
 
   every at, step in steps {
-    @is_next_step(@kept_after(steps[..at]), step) and @is_allowed(@kept_after(steps[..at + 1]))
+    @is_next_step(@kept_after(steps[..at]), step) and @may_keep_only(@kept_after(steps[..at + 1]))
   }
 }
 

@@ -2,21 +2,16 @@
 
 part of concord
 
-// Whether the threshold is over half, the shapes are those of the trees, and these are some of the
-// common leaves in ascending order.
-spec fn Pruner.can_count(self, kept: [Text]) -> Bool {
-  @needed <= @trees.size < 2 * @needed
-    and is_ascending(@common)
-    and (every name in @common { is_common(@trees, name) })
-    and are_restricted(@trees, @common, @shapes)
-    and is_ascending(kept)
-    and every name in kept { @common.has(name) }
+// Whether these are some of the common leaves, in ascending order.
+spec fn Pruner.is_subset(self, kept: [Text]) -> Bool {
+  is_ascending(kept) and every name in kept { @common.has(name) }
 }
 
-spec fn Pruner.can_keep(self, kept: [Text]) -> Bool { @can_count(kept) and kept.size > 0 }
+// A tree needs a leaf, so this is what it takes to build one.
+spec fn Pruner.is_nonempty_subset(self, kept: [Text]) -> Bool { @is_subset(kept) and kept.size > 0 }
 
 proof fn all_common_leaves_are_kept(pruner: Pruner, kept: [Text]) {
-  require pruner.can_count(kept), kept.size == pruner.common.size
+  require pruner.is_subset(kept), kept.size == pruner.common.size
   claim kept == pruner.common
 
   pigeonhole(kept, name => name, pruner.common)
@@ -47,7 +42,7 @@ proof fn selecting_restricts_further(
 }
 
 proof fn few_names_can_agree(pruner: Pruner, kept: [Text]) {
-  require pruner.can_count(kept)
+  require pruner.is_subset(kept)
   claim 0 <= pruner.agreed(kept) <= max(kept.size - 2, 0) and kept.size <= pruner.common.size
 
   pigeonhole(kept, name => name, pruner.common)
@@ -67,10 +62,12 @@ proof fn removing_takes_each_name(names: [Text], removed: [Text]) {
 }
 
 proof fn steps_make_progress(pruner: Pruner, kept: [Text], step: Step) {
-  require pruner.can_keep(kept), pruner.is_allowed(kept), pruner.is_next_step(kept, step)
+  require pruner.is_nonempty_subset(kept),
+    pruner.may_keep_only(kept),
+    pruner.is_next_step(kept, step)
 
   spec next = pruner.kept_after_step(kept, step)
-  claim pruner.can_keep(next) and pruner.is_allowed(next)
+  claim pruner.is_nonempty_subset(next) and pruner.may_keep_only(next)
   claim pruner.agreed(next) == pruner.agreed(kept) + step.gain
   claim step.gain > 0 or (step.gain == 0 and next.size > kept.size)
   claim pruner.agreed(next) <= next.size <= pruner.common.size
@@ -113,7 +110,7 @@ proof fn agreed_are_groups(pruner: Pruner, found: Consensus) {
 
   spec tree = found.tree
   claim every names: List<Text> {
-    if pruner.is_agreed(tree.leaves, names) and pruner.allows(tree.leaves, names) {
+    if pruner.is_agreed(tree.leaves, names) and pruner.may_remove(tree.leaves, names) {
       any group in tree.shape.groups { tree.list_of(group) == names }
     }
   } by {
@@ -126,7 +123,9 @@ proof fn agreed_are_groups(pruner: Pruner, found: Consensus) {
 }
 
 proof fn large_removals_gain_little(pruner: Pruner, kept: [Text], leaves: [Text]) {
-  require pruner.can_keep(kept), is_ascending(leaves), every name in leaves { kept.has(name) }
+  require pruner.is_nonempty_subset(kept),
+    is_ascending(leaves),
+    every name in leaves { kept.has(name) }
   claim if kept.size - leaves.size - 2 <= pruner.agreed(kept) {
     pruner.removal_gain(kept, leaves) <= 0
   }
@@ -159,7 +158,7 @@ proof fn marks_show_protection(
 
 // Whether removing these leaves is ruled out, or gains nothing.
 spec fn Pruner.is_useless(self, kept: [Text], leaves: [Text]) -> Bool {
-  not @allows(kept, leaves) or @removal_gain(kept, leaves) <= 0
+  not @may_remove(kept, leaves) or @removal_gain(kept, leaves) <= 0
 }
 
 // Whether removing these leaves is useless, or no better than `best`.

@@ -14,7 +14,7 @@ spec fn are_numbers(numbers: [Int], common: [Text], names: [Text]) -> Bool {
 }
 
 proof fn a_return_goes_by_number(pruner: Pruner, kept: [Text], numbers: [Int], leaf: Int) {
-  require pruner.can_count(kept), are_numbers(numbers, pruner.common, kept)
+  require pruner.is_subset(kept), are_numbers(numbers, pruner.common, kept)
   require 0 <= leaf < pruner.common.size, not kept.has(pruner.common[leaf])
 
   spec names = pruner.leaves_with(kept, [pruner.common[leaf]])
@@ -76,7 +76,7 @@ proof fn twins_have_one_home(
 proof fn twins_go_by_name(pruner: Pruner, kept: [Text], numbers: [Int], a: Int, b: Int) {
   spec common = pruner.common
 
-  require pruner.can_count(kept), are_numbers(numbers, common, kept)
+  require pruner.is_subset(kept), are_numbers(numbers, common, kept)
   require 0 <= a < common.size,
     0 <= b < common.size,
     not kept.has(common[a]),

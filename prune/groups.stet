@@ -4,7 +4,7 @@ part of concord
 
 // Returns the removal of the allowed agreed group that gains the most, if any gains.
 fn Pruner.group_removal(self, kept: [Text]) -> Step? {
-  proved require @can_keep(kept)
+  proved require @is_nonempty_subset(kept)
   claim if result is some(step) { @is_best_group(kept, step) } else { @no_group_gains(kept) }
 
   so_far = @consensus_on(kept)
@@ -38,9 +38,9 @@ fn Step.is_beaten_by(self, leaves: [Text], gain: Int) -> Bool {
 // Returns the positions of the agreed groups whose removal is allowed, and may gain something.
 fn Pruner.groups_to_try(self, so_far: Consensus) -> List<Size> {
   spec tree = so_far.tree
-  proved require @can_keep(tree.leaves) and so_far.is_true_of(@trees, @needed)
+  proved require @is_nonempty_subset(tree.leaves) and so_far.is_true_of(@trees, @needed)
   claim every at in result {
-    at < tree.shape.groups.size and @allows(tree.leaves, tree.list_of(tree.shape.groups[at]))
+    at < tree.shape.groups.size and @may_remove(tree.leaves, tree.list_of(tree.shape.groups[at]))
   }
 
   claim every at, group in tree.shape.groups {
@@ -53,7 +53,7 @@ fn Pruner.groups_to_try(self, so_far: Consensus) -> List<Size> {
   var allowed = List<Size>()
   for at, marked in shape.bounds(marks) {
     invariant every done in allowed {
-      done < at and @allows(kept, tree.list_of(shape.groups[done]))
+      done < at and @may_remove(kept, tree.list_of(shape.groups[done]))
     }
 
     invariant every done in 0..at {

@@ -7,12 +7,49 @@ type Pruner {
   // Only claims can read the trees as they were given, so no step can spend time on the leaves that
   // are left out.
   trees: ProofOnly<List<Tree>>,
-  common: [Text],
+  common: List<Text>,
+  left_out: List<Text>,
   // The trees on the common leaves.
-  shapes: [Shape],
+  shapes: List<Shape>,
   needed: Size,
   protected: [Text],
   max_leaves: Size?,
+}
+  claim @needed <= @trees.size < 2 * @needed
+  claim is_ascending(@common) and every name in @common { is_common(@trees, name) }
+  claim are_restricted(@trees, @common, @shapes)
+
+// Cuts the trees down to their common leaves, or refuses them as `prune` does.
+fn Pruner.new(trees: [Tree], threshold: Threshold, protected: [Text], max_leaves: Size?) -> Pruner {
+  claim succeeds == can_prune(trees, threshold, protected)
+  claim if fails problem { problem.is_true_of_protected(trees, threshold, protected) }
+
+  // The claims on `prune` are about this pruner, so it has to hold just what was asked.
+  claim if succeeds {
+    result.trees == trees
+      and result.needed == threshold.trees_needed(trees.size)
+      and result.protected == protected
+      and result.max_leaves == max_leaves
+      and are_common(trees, result.common)
+      and are_left_out(trees, result.left_out)
+  }
+
+  Aligned { leaves, left_out, shapes } = align(trees)
+  needed = threshold.trees_needed(trees.size)
+  common = Set.of(leaves)
+  for name in protected {
+    if not common.has(name) { fail Problem.bad_protected_leaf(name) }
+  }
+
+  Pruner {
+    trees: proof_only(trees),
+    common: leaves,
+    left_out,
+    shapes,
+    needed,
+    protected,
+    max_leaves,
+  }
 }
 
 // Whether the limit lets this many more leaves be removed.
@@ -21,7 +58,7 @@ fn Pruner.has_room(self, kept: [Text], count: Size) -> Bool {
 }
 
 fn Pruner.count_agreed(self, kept: [Text]) -> Size {
-  proved require @can_count(kept)
+  proved require @is_subset(kept)
   claim result == @agreed(kept)
 
   shapes = @shapes_on(kept)
@@ -30,14 +67,14 @@ fn Pruner.count_agreed(self, kept: [Text]) -> Size {
 }
 
 fn Pruner.consensus_on(self, kept: [Text]) -> Consensus {
-  proved require @can_keep(kept)
+  proved require @is_nonempty_subset(kept)
   claim result.tree.leaves == kept and result.is_true_of(@trees, @needed)
 
   Consensus.of(@trees, kept, @shapes_on(kept), @needed)
 }
 
 fn Pruner.shapes_on(self, kept: [Text]) -> List<Shape> {
-  proved require @can_count(kept)
+  proved require @is_subset(kept)
   claim are_restricted(@trees, kept, result)
 
   proof if kept.size == @common.size { all_common_leaves_are_kept(self, kept) }
@@ -55,7 +92,7 @@ fn Pruner.shapes_on(self, kept: [Text]) -> List<Shape> {
 // For each removed leaf, returns the position of the first that sits where it does in every tree,
 // and so has the same cost and homes.
 fn Pruner.first_twins(self, kept: [Text], removed: [Text]) -> List<Size> {
-  proved require @can_keep(kept) and removed == leaves_but(@common, kept)
+  proved require @is_nonempty_subset(kept) and removed == leaves_but(@common, kept)
   claim result.size == removed.size and every at, twin in result {
     twin == at or (twin < at and @are_twins(kept, removed[at], removed[twin]))
   }

@@ -4,7 +4,7 @@ part of concord
 
 // Returns each removed leaf's cost and homes. `agreed` is the number of agreed groups without them.
 fn Pruner.reports(self, kept: [Text], agreed: Size) -> List<RemovedLeaf> {
-  proved require @can_keep(kept) and agreed == @agreed(kept)
+  proved require @is_nonempty_subset(kept) and agreed == @agreed(kept)
   claim result.map(leaf => leaf.name) == leaves_but(@common, kept)
   claim every leaf in result { @is_report(kept, leaf) }
 
@@ -27,7 +27,7 @@ fn Pruner.reports(self, kept: [Text], agreed: Size) -> List<RemovedLeaf> {
 }
 
 fn Pruner.report(self, kept: [Text], name: Text, agreed: Size) -> RemovedLeaf {
-  proved require @can_keep(kept) and agreed == @agreed(kept)
+  proved require @is_nonempty_subset(kept) and agreed == @agreed(kept)
   proved require @common.has(name) and not kept.has(name)
   claim result.name == name and @is_report(kept, result)
 
@@ -37,7 +37,7 @@ fn Pruner.report(self, kept: [Text], name: Text, agreed: Size) -> RemovedLeaf {
 
 // Returns each of a removed leaf's homes once, from the most trees, and then by name.
 fn Pruner.homes_of(self, kept: [Text], name: Text) -> List<Home> {
-  proved require @can_keep(kept) and @common.has(name) and not kept.has(name)
+  proved require @is_nonempty_subset(kept) and @common.has(name) and not kept.has(name)
   claim are_homes(result, @trees, kept, name)
 
   leaves = @with_leaves(kept, [name])

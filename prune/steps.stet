@@ -4,9 +4,9 @@ part of concord
 
 // Returns the steps, and the leaves that are kept at the end.
 fn Pruner.take_steps(self) -> (List<Step>, List<Text>) {
-  proved require @can_keep(@common) and @is_allowed(@common)
+  proved require @is_nonempty_subset(@common) and @may_keep_only(@common)
   claim @are_steps(result.0) and result.1 == @kept_after(result.0)
-  claim @can_keep(result.1) and @is_allowed(result.1) and @is_finished(result.1)
+  claim @is_nonempty_subset(result.1) and @may_keep_only(result.1) and @is_finished(result.1)
   claim @agreed(result.1) >= @agreed(@common) + Int(result.0.size > 0)
 
   var kept = copy @common, steps = List<Step>()
@@ -29,7 +29,7 @@ fn Pruner.take_steps(self) -> (List<Step>, List<Text>) {
 }
 
 fn Pruner.next_step(self, kept: [Text]) -> Step? {
-  proved require @can_keep(kept)
+  proved require @is_nonempty_subset(kept)
   claim if result is some(step) { @is_next_step(kept, step) } else { @is_finished(kept) }
 
   @leaf_removal(kept) else @group_removal(kept) else @leaf_return(kept)
@@ -37,7 +37,7 @@ fn Pruner.next_step(self, kept: [Text]) -> Step? {
 
 // Returns the removal of the allowed leaf that gains the most, if any gains.
 fn Pruner.leaf_removal(self, kept: [Text]) -> Step? {
-  proved require @can_keep(kept)
+  proved require @is_nonempty_subset(kept)
   claim if result is some(step) { @is_best_leaf(kept, step) } else { @no_leaf_gains(kept) }
 
   if not @has_room(kept, 1) { return none }
@@ -53,7 +53,7 @@ fn Pruner.leaf_removal(self, kept: [Text]) -> Step? {
 
 // Returns the return of the first removed leaf that loses nothing, if there's one.
 fn Pruner.leaf_return(self, kept: [Text]) -> Step? {
-  proved require @can_keep(kept)
+  proved require @is_nonempty_subset(kept)
   claim if result is some(step) { @is_first_return(kept, step) } else { @each_return_loses(kept) }
 
   removed = names_without(@common, kept)
@@ -63,6 +63,7 @@ fn Pruner.leaf_return(self, kept: [Text]) -> Step? {
   for at, twin in @first_twins(kept, removed) {
     invariant every done in 0..at { @return_gain(kept, removed[done]) < 0 }
 
+    // A twin gains the same as the first of its kind, which was tried already, and lost.
     if twin < at { continue }
     name = removed[at]
     gain = @count_agreed(@with_leaves(kept, [name])) - agreed
