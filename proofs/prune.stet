@@ -82,6 +82,18 @@ proof fn steps_make_progress(pruner: Pruner, kept: [Text], step: Step) {
   }
 }
 
+// Whether this is the consensus on some of the common leaves.
+spec fn Pruner.is_consensus(self, found: Consensus) -> Bool {
+  @is_subset(found.tree.leaves) and found.is_true_of(@trees, @needed)
+}
+
+// The leaves of the group at this position.
+spec fn Tree.list_at(self, at: Int) -> List<Text> {
+  require 0 <= at < @shape.groups.size
+
+  @list_of(@shape.groups[at])
+}
+
 proof fn a_group_has_one_list(tree: Tree, group: Span, names: [Text]) {
   require tree.lists(group, names)
   claim names == tree.list_of(group)
@@ -122,38 +134,54 @@ proof fn agreed_are_groups(pruner: Pruner, found: Consensus) {
   }
 }
 
-proof fn large_removals_gain_little(pruner: Pruner, kept: [Text], leaves: [Text]) {
-  require pruner.is_nonempty_subset(kept),
-    is_ascending(leaves),
-    every name in leaves { kept.has(name) }
-  claim if kept.size - leaves.size - 2 <= pruner.agreed(kept) {
-    pruner.removal_gain(kept, leaves) <= 0
-  }
+proof fn large_removals_gain_nothing(pruner: Pruner, found: Consensus) {
+  spec tree = found.tree
 
-  removing_takes_each_name(kept, leaves)
-  few_names_can_agree(pruner, kept)
-  few_names_can_agree(pruner, leaves_but(kept, leaves))
+  require pruner.is_consensus(found)
+
+  claim every at, group in tree.shape.groups {
+    if tree.leaves.size - group.size() - 2 <= tree.shape.groups.size {
+      pruner.removal_gain(tree.leaves, tree.list_at(at)) <= 0
+    }
+  } by {
+    groups_are_agreed(pruner, found, at)
+    removing_takes_each_name(tree.leaves, tree.list_at(at))
+    few_names_can_agree(pruner, leaves_but(tree.leaves, tree.list_at(at)))
+  }
 }
 
-proof fn marks_show_protection(
+proof fn marks_show_the_names(
   tree: Tree,
   group: Span,
-  protected: [Text],
+  names: [Text],
   marks: [Size],
   marked: shape.Bounds,
 ) {
   require marks.size == tree.leaves.size, group.end <= marks.size
   require every position, leaf in tree.shape.order {
-    marks[position] == Int(protected.has(tree.leaves[leaf]))
+    marks[position] == Int(names.has(tree.leaves[leaf]))
   }
 
   require marked.are_drawn_from(marks, group), marked.take_in(marks, group)
-  claim (marked.high == 0) == every name in tree.list_of(group) { not protected.has(name) }
+  claim (marked.high > 0) == any name in tree.list_of(group) { names.has(name) }
 
   names_have_their_numbers(tree.leaves)
   prove every position, leaf in tree.shape.order {
     group.covers(position) == tree.list_of(group).has(tree.leaves[leaf])
   }
+}
+
+spec fn Tree.are_positions(self, groups: [Int]) -> Bool {
+  every at in groups { 0 <= at < @shape.groups.size }
+}
+
+// Whether `chosen` has only candidates, and lacks none whose removal gains.
+spec fn Pruner.keeps_the_gainers(self, tree: Tree, candidates: [Int], chosen: [Int]) -> Bool {
+  tree.are_positions(candidates)
+    and (every at in chosen { candidates.has(at) })
+    and every at in candidates {
+      chosen.has(at) or @removal_gain(tree.leaves, tree.list_at(at)) <= 0
+    }
 }
 
 // Whether removing these leaves is ruled out, or gains nothing.
@@ -162,6 +190,36 @@ spec fn Pruner.is_useless(self, kept: [Text], leaves: [Text]) -> Bool {
 }
 
 // Whether removing these leaves is useless, or no better than `best`.
-spec fn Pruner.has_tried(self, kept: [Text], best: Step, leaves: [Text]) -> Bool {
-  @is_useless(kept, leaves) or @is_as_good(kept, best, leaves)
+spec fn Pruner.has_tried(self, kept: [Text], best: Step?, leaves: [Text]) -> Bool {
+  opaque
+
+  @is_useless(kept, leaves) or (best is some(step) and @is_as_good(kept, step, leaves))
+}
+
+proof fn the_better_step_covers_both(pruner: Pruner, kept: [Text], best: Step?, step: Step) {
+  require step.gain == pruner.removal_gain(kept, step.leaves)
+
+  spec better = if step.improves_on(best) { some(step) } else { best }
+  claim pruner.has_tried(kept, better, step.leaves)
+  claim every leaves: List<Text> {
+    if pruner.has_tried(kept, best, leaves) { pruner.has_tried(kept, better, leaves) }
+  }
+}
+
+proof fn trying_each_group_is_enough(pruner: Pruner, found: Consensus, best: Step?) {
+  spec tree = found.tree
+
+  require pruner.is_consensus(found)
+  require every at in 0..tree.shape.groups.size {
+    pruner.has_tried(tree.leaves, best, tree.list_at(at))
+  }
+
+  claim every leaves: List<Text> {
+    if pruner.is_agreed(tree.leaves, leaves) and pruner.may_remove(tree.leaves, leaves) {
+      pruner.removal_gain(tree.leaves, leaves) <= 0
+        or (best is some(step) and pruner.is_as_good(tree.leaves, step, leaves))
+    }
+  }
+
+  agreed_are_groups(pruner, found)
 }
