@@ -43,11 +43,9 @@ pub fn compare(first: Tree, second: Tree) -> Comparison fails Problem {
   }
 
   claim if succeeds and align([first, second]) returns common {
-    is_percent(result.percent, result.distance, common.leaves.size, other_trees: 1)
+    is_percent(result.percent, result.distance, greatest_total(common.leaves.size, other_trees: 1))
   }
 
-  claim if succeeds { 0 <= result.percent <= 100 }
-  claim if succeeds { (result.percent == 0) == (result.distance == 0) }
   claim succeeds == has_common_leaf([first, second])
   claim if fails problem { problem.is_true_of_trees([first, second]) }
   claim if succeeds { are_left_out([first, second], result.left_out) }
@@ -90,11 +88,11 @@ fn greatest_distance(leaf_count: Size) -> Int { 2 * max(leaf_count - 2, 0) }
 // Rounds to the nearest whole number, with halves going up, but only a distance of zero is 0.
 fn percent_of(distance: Int, greatest: i128) -> Int {
   proved require 0 <= distance <= greatest <= 1 << 120
-  claim 0 <= result <= 100 and (result == 0) == (distance == 0)
-  claim if greatest > 0 { rounds_to(result, 100 * distance, greatest) }
+  claim is_percent(result, distance, greatest)
 
   if distance == 0 { return 0 }
-  max(Int((200 * i128(distance) + greatest) / (2 * greatest)), 1)
+  nearest = Int((200 * i128(distance) + greatest) / (2 * greatest))
+  max(nearest, 1)
 }
 
 // Trees from the closest to the farthest. Those that tie stay in the order they were given.
@@ -120,11 +118,15 @@ pub fn rank(reference: Tree, trees: [Tree]) -> Ranking fails Problem {
   claim if succeeds and align(trees + [reference]) returns common {
     is_ranking(result.places, trees.size) and every place in result.places {
       place.distance == common.shapes[place.index].distance_to(common.shapes[trees.size])
-        and is_percent(place.percent, place.distance, common.leaves.size, other_trees: 1)
+        and is_percent(
+          place.percent,
+          place.distance,
+          greatest_total(common.leaves.size, other_trees: 1),
+        )
     }
   }
 
-  claim if succeeds { percents_climb(result.places) and zeros_match(result.places) }
+  claim if succeeds { percents_never_fall(result.places) }
 
   aligned = align(trees + [reference])
   census = Census.of(aligned.shapes)
@@ -147,11 +149,15 @@ pub fn rank_by_agreement(trees: [Tree]) -> Ranking fails Problem {
   claim if succeeds and align(trees) returns common {
     is_ranking(result.places, trees.size) and every place in result.places {
       place.distance == common.shapes.sum(other => common.shapes[place.index].distance_to(other))
-        and is_percent(place.percent, place.distance, common.leaves.size, trees.size - 1)
+        and is_percent(
+          place.percent,
+          place.distance,
+          greatest_total(common.leaves.size, trees.size - 1),
+        )
     }
   }
 
-  claim if succeeds { percents_climb(result.places) and zeros_match(result.places) }
+  claim if succeeds { percents_never_fall(result.places) }
 
   aligned = align(trees)
   distances = Census.of(aligned.shapes).total_distances()
@@ -165,9 +171,9 @@ pub fn rank_by_agreement(trees: [Tree]) -> Ranking fails Problem {
 
 fn closest_first(distances: [Int], greatest: i128) -> List<Place> {
   proved require greatest <= 1 << 120 and every distance in distances { 0 <= distance <= greatest }
-  claim is_ranking(result, distances.size) and percents_climb(result) and zeros_match(result)
+  claim is_ranking(result, distances.size) and percents_never_fall(result)
   claim every place in result { place.distance == distances[place.index] }
-  claim every place in result { place.percent == percent_of(place.distance, greatest) }
+  claim every place in result { is_percent(place.percent, place.distance, greatest) }
 
   var places = List.filled_by(distances.size, index => {
     Place { index, distance: distances[index], percent: percent_of(distances[index], greatest) }
@@ -201,27 +207,32 @@ spec fn is_ranking(places: [Place], count: Int) -> Bool {
     }
 }
 
-// Whether this is the percentage of a total distance to some other trees, on this many leaves.
-spec fn is_percent(percent: Int, distance: Int, leaf_count: Int, other_trees: Int) -> Bool {
-  if leaf_count < 3 or other_trees == 0 { return percent == 0 }
-  rounds_to(percent, 100 * distance, 2 * (leaf_count - 2) * other_trees)
+// The greatest total of the distances to some other trees, on this many leaves.
+spec fn greatest_total(leaf_count: Int, other_trees: Int) -> Int {
+  if leaf_count < 3 { 0 } else { 2 * (leaf_count - 2) * other_trees }
 }
 
-// Whether a fraction is at most a half below `whole`, or less than a half above it. But one that's
-// between 0 and 1 always rounds to 1.
+// Whether this is a distance as a percentage of the greatest possible.
+spec fn is_percent(percent: Int, distance: Int, greatest: Int) -> Bool {
+  is_rounded = if greatest == 0 {
+    percent == 0
+  } else if 0 < 100 * distance < greatest {
+    percent == 1  // Anything between 0% and 1% is shown as 1%.
+  } else {
+    rounds_to(percent, 100 * distance, greatest)
+  }
+
+  // However it's rounded, it has to stay on the scale, and mustn't pass off a difference as none.
+  is_rounded and 0 <= percent <= 100 and (percent == 0) == (distance == 0)
+}
+
+// Whether a fraction is at most a half below `whole`, or less than a half above it.
 spec fn rounds_to(whole: Int, numerator: Int, denominator: Int) -> Bool {
-  if 0 < numerator < denominator { return whole == 1 }
   -denominator <= 2 * (numerator - whole * denominator) < denominator
 }
 
-// Whether the percentages are from 0 to 100, and never fall.
-spec fn percents_climb(places: [Place]) -> Bool {
+spec fn percents_never_fall(places: [Place]) -> Bool {
   every at, place in places {
-    0 <= place.percent <= 100 and every before in 0..at { places[before].percent <= place.percent }
+    every before in 0..at { places[before].percent <= place.percent }
   }
-}
-
-// Whether each percentage is 0 exactly when its distance is.
-spec fn zeros_match(places: [Place]) -> Bool {
-  every place in places { (place.percent == 0) == (place.distance == 0) }
 }
