@@ -82,8 +82,8 @@ fn unshared(shape: Shape, rival: Shape, shared: Int) -> Unshared {
   Unshared { conflicting, compatible: shape.groups.size - shared - conflicting }
 }
 
-// A tree on n leaves has at most n - 2 groups, and two trees may share none.
-fn greatest_distance(leaf_count: Size) -> Int { 2 * max(leaf_count - 2, 0) }
+// Two trees may both be fully detailed, and share no group.
+fn greatest_distance(leaf_count: Size) -> Int { 2 * most_groups(leaf_count) }
 
 // Rounds to the nearest whole number, with halves going up, but only a distance of zero is 0.
 fn percent_of(distance: Int, greatest: i128) -> Int {

@@ -40,7 +40,8 @@ import ./core/nesting
 import ./core/newick
 import ./core/removal
 import ./core/shape {
-  Shape, Span, group_is_proper, has_one_form, matching_is_same_leaves, same_leaves, support,
+  Shape, Span, group_is_proper, has_one_form, matching_is_same_leaves, most_groups, same_leaves,
+  support,
 }
 import ./core/twins
 

@@ -8,7 +8,7 @@ import ./agreement {
 }
 import ./census { Census }
 import ./gains
-import ./shape { Shape, are_aligned }
+import ./shape { Shape, are_aligned, most_groups }
 
 // Some leaves in ascending order, and how many groups are agreed with them and without them.
 pub data Best { leaves: List<Size>, agreed_before: Int, agreed_after: Int }
@@ -32,21 +32,21 @@ pub fn best(shapes: [Shape], needed: Size, max_leaves: Size) -> Best {
     invariant found.is_best(shapes, needed, smaller) and found.is_first(shapes, needed)
 
     count = smaller + 1
-    most_groups = leaf_count - count - 2  // What a fully detailed tree on the other leaves has.
+    ceiling = most_groups(leaf_count - count)
     proof larger_sets_leave_few_groups(shapes, needed, count)
-    if found.agreed_after >= most_groups { break }
-    found.try_sets(shapes, needed, count, most_groups)
+    if found.agreed_after >= ceiling { break }
+    found.try_sets(shapes, needed, count, ceiling)
   }
 
   found
 }
 
-// Tries each set of `count` leaves, but stops at one that leaves `most_groups` agreed.
-fn Best.try_sets(edit self, shapes: [Shape], needed: Size, count: Size, most_groups: Int) {
+// Tries each set of `count` leaves, but stops at one that leaves `ceiling` groups agreed.
+fn Best.try_sets(edit self, shapes: [Shape], needed: Size, count: Size, ceiling: Int) {
   proved require are_aligned(shapes) and needed > 0 and 0 < count <= shapes[0].order.size
   proved require @is_true(shapes, needed) and @is_first(shapes, needed)
   claim @is_true(shapes, needed) and @is_first(shapes, needed) and @improves_on(old self, count)
-  claim @agreed_after == most_groups or every set: Choice {
+  claim @agreed_after == ceiling or every set: Choice {
     if set.leaves.size == count { @is_as_good_as(shapes, needed, set) }
   }
 
@@ -60,7 +60,7 @@ fn Best.try_sets(edit self, shapes: [Shape], needed: Size, count: Size, most_gro
     decreases choices_left(chosen, limit, chosen.size)
 
     @try_last_leaves(shapes, needed, chosen)
-    if @agreed_after == most_groups { return }
+    if @agreed_after == ceiling { return }
 
     spec tried = chosen
     is_advanced = advance(edit chosen, limit)

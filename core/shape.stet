@@ -35,6 +35,10 @@ pub type Shape {
 
 Shape is Equal
 
+// Returns how many groups a fully detailed tree on this many leaves has. No tree has more, which
+// proofs/most_groups.stet shows.
+pub fn most_groups(leaf_count: Int) -> Int { max(leaf_count, 2) - 2 }
+
 pub proof fn has_one_form(a: Shape, b: Shape) {
   require a.order.size == b.order.size
   claim (a == b) == (a.has_groups_of(b) and b.has_groups_of(a))

@@ -118,7 +118,9 @@ fn Pruner.small_enough_groups(self, so_far: Consensus, candidates: [Size]) -> Li
 
   shape = so_far.tree.shape
   proof large_removals_gain_nothing(self, so_far)
-  candidates.filter(at => shape.order.size - shape.groups[at].size() - 2 > shape.groups.size)
+  candidates.filter(
+    at => most_groups(shape.order.size - shape.groups[at].size()) > shape.groups.size
+  )
 }
 
 // Returns the candidates whose removal could make a new agreed group.
