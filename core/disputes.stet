@@ -14,10 +14,18 @@ import ./agreement { agreed_masks, all_masks, is_agreed, mask_of, masks_are_equa
 import ./removal { agreed_without, others }
 import ./shape { Shape, Span, are_aligned, position_in }
 
-type Weight = Int where 0 <= it <= 1 << 62
+// The wider the range of the weights, the less often two different sets weigh the same. This is the
+// greatest power of two that fits in an Int.
+const max_weight = 1 << 62
 
-// How one shape stands to the consensus.
-data Rival {
+// A list has at most 2^56 leaves, so no set of them weighs this much, and an i128 holds any total.
+const max_total: i128 = 1 << 120
+
+// Each leaf weighs at least 1, and a removed one weighs 0.
+type Weight = Int where 0 <= it <= max_weight
+
+// Where one shape departs from the consensus, and what it takes to weigh those groups quickly.
+data Dissent {
   shape: read Shape,
   disputed: List<Span>,
   // Where each group of the consensus is in this shape, if its leaves are together there.
@@ -26,73 +34,87 @@ data Rival {
   totals: List<i128>,
 }
 
-// Returns those of these groups of `tree` whose removal may leave more groups agreed than it has.
-// Each is given by its position in the tree's list.
-pub fn promising(shapes: [Shape], needed: Size, tree: Shape, candidates: [Size]) -> List<Size> {
-  proved require are_aligned(shapes) and tree.order.size == shapes[0].order.size and needed > 0
-  proved require every at in candidates { at < tree.groups.size }
+// Returns the candidates whose removal may leave more groups agreed than the consensus has. Each is
+// a position in its list of groups.
+pub fn promising(
+  shapes: [Shape],
+  needed: Size,
+  consensus: Shape,
+  candidates: [Size],
+) -> List<Size> {
+  proved require are_aligned(shapes) and consensus.order.size == shapes[0].order.size and needed > 0
+  proved require every at in candidates { at < consensus.groups.size }
   claim every at in result { candidates.has(at) }
   claim every at in candidates {
     result.has(at)
-      or agreed_without(shapes, needed, tree.leaves_in(tree.groups[at])) <= tree.groups.size
+      or agreed_without(shapes, needed, consensus.leaves_in(consensus.groups[at]))
+        <= consensus.groups.size
   }
 
   var rng = random.new(0)
-  weights = List<Weight>.filled_by(tree.order.size, _ => 1 + rng.below(1 << 62))
-  rivals = shapes.map(shape => Rival.of(shape, tree, weights))
-  prove every group in tree.groups {
-    if is_hopeless(rivals, needed, tree, group, weights) {
-      agreed_without(shapes, needed, tree.leaves_in(group)) <= tree.groups.size
+  weights = List<Weight>.filled_by(consensus.order.size, _ => 1 + rng.below(max_weight))
+  dissents = shapes.map(shape => Dissent.of(shape, consensus, weights))
+  prove every group in consensus.groups {
+    if is_hopeless(dissents, needed, consensus, group, weights) {
+      agreed_without(shapes, needed, consensus.leaves_in(group)) <= consensus.groups.size
     }
   } by {
-    hopeless_removals_gain_nothing(shapes, rivals, needed, tree, group, weights)
+    hopeless_removals_gain_nothing(shapes, dissents, needed, consensus, group, weights)
   }
 
-  proof few_disputes_are_hopeless(rivals, needed, tree, weights)
-  if rivals.count(rival => not rival.disputed.is_empty()) < needed { return [] }
+  proof few_disputes_are_hopeless(dissents, needed, consensus, weights)
+  if dissents.count(dissent => not dissent.disputed.is_empty()) < needed { return [] }
 
-  candidates.filter(at => may_make_a_group(rivals, needed, tree, at, weights))
+  candidates.filter(at => may_make_a_group(dissents, needed, consensus, at, weights))
 }
 
-fn Rival.of(shape: Shape, tree: Shape, weights: [Weight]) -> Rival {
-  proved require shape.order.size == tree.order.size == weights.size
-  claim result.shape == shape and result.is_true(tree, weights)
+fn Dissent.of(shape: Shape, consensus: Shape, weights: [Weight]) -> Dissent {
+  proved require shape.order.size == consensus.order.size == weights.size
+  claim result.shape == shape and result.is_true(consensus, weights)
 
-  agreed = Set.of(tree.groups)
+  agreed = Set.of(consensus.groups)
   var disputed = List<Span>()
-  for at, run in shape.runs_in(tree) {
+  for at, run in shape.runs_in(consensus) {
     invariant every group in disputed { group.end <= shape.order.size }
 
     if not (run is some(span) and agreed.has(span)) { disputed.push(shape.groups[at]) }
   }
 
-  Rival { shape, disputed, runs: tree.runs_in(shape), totals: running_totals(shape, weights) }
+  Dissent {
+    shape,
+    disputed,
+    runs: consensus.runs_in(shape),
+    totals: running_weights(shape, weights),
+  }
 }
 
-// Whether enough shapes have disputed groups that would weigh the same without one of the tree's.
+// Whether enough shapes have disputed groups that would weigh the same, without the leaves of the
+// consensus's group at this position.
 fn may_make_a_group(
-  rivals: [Rival],
+  dissents: [Dissent],
   needed: Size,
-  tree: Shape,
+  consensus: Shape,
   at: Size,
   weights: [Weight],
 ) -> Bool {
-  proved require at < tree.groups.size and every rival in rivals { rival.is_true(tree, weights) }
+  proved require at < consensus.groups.size
+    and every dissent in dissents { dissent.is_true(consensus, weights) }
   proved require needed > 0
-  claim result or is_hopeless(rivals, needed, tree, tree.groups[at], weights)
+  claim result or is_hopeless(dissents, needed, consensus, consensus.groups[at], weights)
 
-  spec removed = tree.groups[at]
+  spec removed = consensus.groups[at]
   var counts = Map<i128, Int>()
-  for which, rival in rivals {
+  for which, dissent in dissents {
     invariant every weight: i128 {
-      (counts.get(weight) else 0)
-        == rivals[..which].count(done => done.leaves(weight, tree, removed, weights))
+      (counts.get(weight) else 0) == dissents[..which].count(
+        done => done.has_weight_left(weight, consensus, removed, weights)
+      )
     }
 
     spec before = counts
-    left = rival.weights_without(tree, at, weights)
+    left = dissent.weights_without(consensus, at, weights)
     prove every weight: i128 {
-      left.has(weight) == rival.leaves(weight, tree, removed, weights)
+      left.has(weight) == dissent.has_weight_left(weight, consensus, removed, weights)
     }
 
     distinct = Set.of(left)
@@ -106,57 +128,68 @@ fn may_make_a_group(
     }
   }
 
+  // A weight of 0 means that no leaf of the group is left, so it makes no group.
   counts.any((weight, count) => weight > 0 and count >= needed)
 }
 
-// Returns the weight of each disputed group, without the leaves of one of the tree's groups.
-fn Rival.weights_without(self, tree: Shape, at: Size, weights: [Weight]) -> List<i128> {
-  proved require at < tree.groups.size and @is_true(tree, weights)
-  claim result.size == @disputed.size and every i, group in @disputed {
-    result[i] == weight_left(@shape, group, tree, tree.groups[at], weights)
-  }
+// Returns the weight of each disputed group, without the leaves of the consensus's group at this
+// position.
+fn Dissent.weights_without(self, consensus: Shape, at: Size, weights: [Weight]) -> List<i128> {
+  proved require at < consensus.groups.size and @is_true(consensus, weights)
+  claim @are_weights_left(result, consensus, consensus.groups[at], weights)
 
   if @disputed.is_empty() { return [] }
+
+  removed = consensus.groups[at]
   if @runs[at] is some(run) {
-    prove every group in @disputed {
-      weight_left(@shape, group, tree, tree.groups[at], weights)
-        == weight_in(@shape, group, weights) - weight_in(@shape, group.overlap(run), weights)
-    } by {
-      a_run_is_taken_off(@shape, group, tree, tree.groups[at], run, weights)
-    }
-
-    return @disputed.map(group => weigh(@totals, group) - weigh(@totals, group.overlap(run)))
+    proof a_run_is_taken_off_each(self, consensus, removed, run, weights)
+    @weights_without_run(run)
+  } else {
+    @weights_afresh(consensus, removed, weights)
   }
+}
 
-  // The leaves are scattered in this shape, so it has to be weighed again.
+// The removed leaves are together in this shape, so the totals tell what each group loses.
+fn Dissent.weights_without_run(self, run: Span) -> List<i128> {
+  proved require every group in @disputed { group.end < @totals.size }
+  proved require every total in @totals { 0 <= total <= max_total }
+
+  @disputed.map(group => weigh(@totals, group) - weigh(@totals, group.overlap(run)))
+}
+
+// The removed leaves are scattered in this shape, so it has to be weighed again.
+fn Dissent.weights_afresh(self, consensus: Shape, removed: Span, weights: [Weight]) -> List<i128> {
+  proved require removed.end <= consensus.order.size and @is_true(consensus, weights)
+  claim @are_weights_left(result, consensus, removed, weights)
+
   var rest = copy weights
-  removed = tree.leaves_in(tree.groups[at])
-  for done, leaf in removed {
+  leaves = consensus.leaves_in(removed)
+  for done, leaf in leaves {
     invariant rest.size == weights.size and every other, weight in rest {
-      weight == if removed[..done].has(other) { 0 } else { weights[other] }
+      weight == if leaves[..done].has(other) { 0 } else { weights[other] }
     }
 
     rest[leaf] = 0
   }
 
   prove every group in @disputed {
-    weight_left(@shape, group, tree, tree.groups[at], weights) == weight_in(@shape, group, rest)
+    weight_left(@shape, group, consensus, removed, weights) == weight_in(@shape, group, rest)
   } by {
-    removed_leaves_weigh_nothing(@shape, group, tree, tree.groups[at], weights, rest)
+    removed_leaves_weigh_nothing(@shape, group, consensus, removed, weights, rest)
   }
 
-  totals = running_totals(@shape, rest)
+  totals = running_weights(@shape, rest)
   @disputed.map(group => weigh(totals, group))
 }
 
-fn running_totals(shape: Shape, weights: [Weight]) -> List<i128> {
+fn running_weights(shape: Shape, weights: [Weight]) -> List<i128> {
   proved require weights.size == shape.order.size
-  claim are_totals(result, shape, weights)
+  claim are_running_weights(result, shape, weights)
 
   var totals = List<i128>.filled(shape.order.size + 1, 0)
   for position, leaf in shape.order {
     invariant totals.size == shape.order.size + 1 and every end in 0..position + 1 {
-      0 <= totals[end] <= end * (1 << 62) and totals[end] == weight_before(shape, end, weights)
+      0 <= totals[end] <= end * max_weight and totals[end] == weight_before(shape, end, weights)
     }
 
     proof each_position_adds_its_leaf(shape, position, weights)
@@ -167,7 +200,7 @@ fn running_totals(shape: Shape, weights: [Weight]) -> List<i128> {
 }
 
 fn weigh(totals: [i128], span: Span) -> i128 {
-  proved require span.end < totals.size and every total in totals { 0 <= total <= 1 << 120 }
+  proved require span.end < totals.size and every total in totals { 0 <= total <= max_total }
 
   totals[span.end] - totals[span.start]
 }

@@ -7,20 +7,20 @@ test "only a group whose removal would make a new one is promising" {
     Shape.of(Links { leaf_parents: [1, 3, 3, 1, 4, 4], node_parents: [0, 0, 0, 2, 2] }),
   ]
 
-  tree = Shape.of(Links { leaf_parents: [0, 1, 1, 0, 2, 2], node_parents: [0, 0, 0] })
-  expect promising(shapes, 2, tree, [0, 1]) == [0]
-  expect promising(shapes, 2, tree, [1]).is_empty()
+  consensus = Shape.of(Links { leaf_parents: [0, 1, 1, 0, 2, 2], node_parents: [0, 0, 0] })
+  expect promising(shapes, 2, consensus, [0, 1]) == [0]
+  expect promising(shapes, 2, consensus, [1]).is_empty()
 }
 
 test "a group that one shape scatters can be promising" {
   // Two shapes are ((1,2),0,3,4), with (0,3) in one. The third is (((0,1),3),(2,4)).
-  tree = Shape.of(Links { leaf_parents: [0, 1, 1, 0, 0], node_parents: [0, 0] })
+  consensus = Shape.of(Links { leaf_parents: [0, 1, 1, 0, 0], node_parents: [0, 0] })
   shapes = [
-    tree,
+    consensus,
     Shape.of(Links { leaf_parents: [2, 1, 1, 2, 0], node_parents: [0, 0, 0] }),
     Shape.of(Links { leaf_parents: [2, 2, 3, 1, 3], node_parents: [0, 0, 1, 0] }),
   ]
 
-  expect promising(shapes, 2, tree, [0]) == [0]
-  expect promising([tree, tree, shapes[2]], 2, tree, [0]).is_empty()
+  expect promising(shapes, 2, consensus, [0]) == [0]
+  expect promising([consensus, consensus, shapes[2]], 2, consensus, [0]).is_empty()
 }
