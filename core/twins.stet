@@ -15,7 +15,7 @@ import ./shape { Shape, Span, position_in }
 data Spot { node: Size, is_above: Bool }
 
 // For each removed leaf, returns where its first twin is in the list. That may be the leaf itself.
-pub fn firsts(shapes: [Shape], kept: [Size], removed: [Size]) -> List<Size> {
+pub fn first_twin_of_each(shapes: [Shape], kept: [Size], removed: [Size]) -> List<Size> {
   proved require kept.size > 0
   proved require every shape in shapes { are_leaves(shape, kept) and are_leaves(shape, removed) }
   claim result.size == removed.size and every at, twin in result {
@@ -52,6 +52,7 @@ pub fn firsts(shapes: [Shape], kept: [Size], removed: [Size]) -> List<Size> {
   found
 }
 
+// Returns the spot of each removed leaf in one shape.
 fn spots_in(shape: Shape, kept: [Size], removed: [Size]) -> List<Spot> {
   proved require kept.size > 0 and are_leaves(shape, kept) and are_leaves(shape, removed)
   claim result.size == removed.size
@@ -59,8 +60,23 @@ fn spots_in(shape: Shape, kept: [Size], removed: [Size]) -> List<Spot> {
 
   links = shape.links()
   counts = count_kept(shape, kept)
+  anchors = anchors_of(shape, kept, links, counts)
+  cores = cores_of(shape, kept, links, counts)
+  removed.map(leaf => {
+    anchor = anchors[links.leaf_parents[leaf]]
+    spot = Spot { node: cores[anchor], is_above: cores[anchor] != anchor }
+    proof anchors_give_the_spot(shape, links, kept, leaf, anchor, spot)
+    spot
+  })
+}
 
-  // For each node, the nearest at or above it that has a kept leaf.
+// Returns each node's *anchor*, which is the nearest node at or above it that has a kept leaf.
+fn anchors_of(shape: Shape, kept: [Size], links: Links, counts: [Size]) -> List<Size> {
+  proved require kept.size > 0 and are_leaves(shape, kept)
+  proved require links.is_valid() and shape.has_links(links) and are_counts(counts, shape, kept)
+  claim result.size == counts.size
+    and every node, anchor in result { is_anchor(shape, kept, shape.span_of(node), anchor) }
+
   var anchors: List<Size> = [root]
   for node in 1..counts.size {
     invariant anchors.size == node
@@ -74,7 +90,15 @@ fn spots_in(shape: Shape, kept: [Size], removed: [Size]) -> List<Spot> {
     anchors.push(if counts[node] > 0 { node } else { above })
   }
 
-  // For each node, the innermost that has the same kept leaves.
+  anchors
+}
+
+// Returns each node's *core*, which is the innermost node that has the same kept leaves.
+fn cores_of(shape: Shape, kept: [Size], links: Links, counts: [Size]) -> List<Size> {
+  proved require links.is_valid() and shape.has_links(links) and are_counts(counts, shape, kept)
+  claim result.size == counts.size
+    and every node, core in result { is_core(shape, kept, node, core) }
+
   var cores = List<Size>.filled_by(counts.size, node => node)
   for node in reverse 1..counts.size {
     invariant cores.size == counts.size
@@ -84,12 +108,7 @@ fn spots_in(shape: Shape, kept: [Size], removed: [Size]) -> List<Spot> {
     if counts[node] == counts[parent] { cores[parent] = cores[node] }
   }
 
-  removed.map(leaf => {
-    anchor = anchors[links.leaf_parents[leaf]]
-    spot = Spot { node: cores[anchor], is_above: cores[anchor] != anchor }
-    proof anchors_give_the_spot(shape, links, kept, leaf, anchor, spot)
-    spot
-  })
+  cores
 }
 
 // Returns how many kept leaves each node has.
@@ -108,14 +127,14 @@ fn count_kept(shape: Shape, kept: [Size]) -> List<Size> {
   // How many kept leaves are before each position.
   var before = List<Size>.filled(shape.order.size + 1, 0)
   for position, leaf in shape.order {
-    invariant before[0] == 0 and are_totals(before, shape, kept, position)
+    invariant before[0] == 0 and are_running_counts(before, shape, kept, position)
 
     before[position + 1] = before[position] + Int(is_kept[leaf])
   }
 
   var counts: List<Size> = [before[shape.order.size]]
   counts += shape.groups.map(group => Size(before[group.end] - before[group.start]))
-  proof totals_give_the_counts(before, counts, shape, kept)
+  proof running_counts_give_the_counts(before, counts, shape, kept)
   counts
 }
 

@@ -100,14 +100,14 @@ fn Pruner.first_twins(self, kept: [Text], removed: [Text]) -> List<Size> {
   if removed.is_empty() { return [] }
 
   (inside, outside) = (positions_among(@common, kept), positions_among(@common, removed))
-  firsts = twins.firsts(@shapes, inside, outside)
-  prove every at, twin in firsts {
+  found = twins.first_twin_of_each(@shapes, inside, outside)
+  prove every at, twin in found {
     if twin < at { @are_twins(kept, removed[at], removed[twin]) }
   } by {
     twins_go_by_name(self, kept, inside, outside[at], outside[twin])
   }
 
-  firsts
+  found
 }
 
 fn Pruner.with_leaves(self, kept: [Text], returned: [Text]) -> List<Text> {

@@ -19,8 +19,8 @@ spec fn are_counts(counts: [Int], shape: Shape, kept: [Int]) -> Bool {
     }
 }
 
-// Whether the totals up to `end` never fall, and grow just where there's a kept leaf.
-spec fn are_totals(before: [Int], shape: Shape, kept: [Int], end: Int) -> Bool {
+// Whether the counts up to `end` never fall, and grow just where there's a kept leaf.
+spec fn are_running_counts(before: [Int], shape: Shape, kept: [Int], end: Int) -> Bool {
   0 <= end < before.size and every last in 0..end + 1 {
     every first in 0..last + 1 {
       before[first] <= before[last]
@@ -30,8 +30,9 @@ spec fn are_totals(before: [Int], shape: Shape, kept: [Int], end: Int) -> Bool {
   }
 }
 
-proof fn totals_give_the_counts(before: [Int], counts: [Int], shape: Shape, kept: [Int]) {
-  require are_totals(before, shape, kept, shape.order.size), counts.size == shape.groups.size + 1
+proof fn running_counts_give_the_counts(before: [Int], counts: [Int], shape: Shape, kept: [Int]) {
+  require are_running_counts(before, shape, kept, shape.order.size),
+    counts.size == shape.groups.size + 1
   require every node, count in counts {
     count == before[shape.span_of(node).end] - before[shape.span_of(node).start]
   }
