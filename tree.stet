@@ -57,8 +57,9 @@ pub fn Tree.parse(text: Str) -> Tree fails ParseError {
   claim never panics
 
   newick.scanning(text, input => {
-    tree = read_tree(edit input)
-    if newick.skip_gap(edit input) { input.expect_end() }
+    newick.skip_gap(edit input)
+    tree = Tree.parse_next(edit input)
+    input.expect_end()
     tree
   })
 }
@@ -70,25 +71,29 @@ pub fn Tree.parse_all(text: Str) -> List<Tree> fails ParseError {
 
   newick.scanning(text, input => {
     var trees = List<Tree>()
-    while newick.skip_gap(edit input) {
+    newick.skip_gap(edit input)
+    while not input.is_at_end() {
       decreases input.remaining()
 
-      trees.push(read_tree(edit input))
+      trees.push(Tree.parse_next(edit input))
     }
 
     trees
   })
 }
 
-fn read_tree(edit input: scan.Scanner) -> Tree {
+// Reads the tree that starts here, and any spaces and comments after it.
+fn Tree.parse_next(edit input: scan.Scanner) -> Tree {
   claim if succeeds { input.remaining() < (old input).remaining() }
 
-  _ = newick.skip_gap(edit input)
   start = input.offset()
   written = newick.read_tree(edit input)
-  Tree.from_links(written.names, written.links) catch problem {
+  tree = Tree.from_links(written.names, written.links) catch problem {
     fail input.error_at(start, "in this tree, {problem}")
   }
+
+  newick.skip_gap(edit input)
+  tree
 }
 
 // Makes a tree from its groups, which may come in any order. A group that's repeated, or that has

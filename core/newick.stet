@@ -23,9 +23,9 @@ pub fn scanning<T>(text: Str, read: fn(edit scan.Scanner) -> T fails scan.ParseE
 
 const brackets = ascii_set("[]")
 
-// Skips spaces and comments, and returns whether anything follows them. The scanner's own comments
-// won't do, since one that lacks its `]` would run on to the next one's, over any trees between.
-pub fn skip_gap(edit input: scan.Scanner) -> Bool {
+// Skips spaces and comments. The scanner's own comments won't do, since one that lacks its `]`
+// would run on to the next one's, over any trees between.
+pub fn skip_gap(edit input: scan.Scanner) {
   claim input.remaining() <= (old input).remaining()
 
   while input.eat_token("[") {
@@ -36,8 +36,6 @@ pub fn skip_gap(edit input: scan.Scanner) -> Bool {
     _ = input.eat_until_one_of(brackets)
     if not input.eat("]") { fail input.error_at(start, "this comment isn't closed") }
   }
-
-  not input.is_at_end()
 }
 
 // Skips spaces and comments, and then a mark if it comes next. Returns whether it did.
@@ -45,7 +43,8 @@ fn eat_mark(edit input: scan.Scanner, mark: Str) -> Bool {
   claim input.remaining() <= (old input).remaining()
   claim if succeeds and result { input.remaining() + mark.size <= (old input).remaining() }
 
-  skip_gap(edit input) and input.eat(mark)
+  skip_gap(edit input)
+  input.eat(mark)
 }
 
 // Reads one tree, and the semicolon after it, which may be missing at the end of the text.
@@ -89,7 +88,8 @@ pub fn read_tree(edit input: scan.Scanner) -> Written {
     if not eat_mark(edit input, ",") { fail input.error("expected ',' or ')'") }
   }
 
-  if skip_gap(edit input) { input.expect_token(";") }
+  skip_gap(edit input)
+  if not input.is_at_end() { input.expect_token(";") }
   Written { names, links }
 }
 
@@ -98,7 +98,7 @@ fn read_name(edit input: scan.Scanner) -> Text {
   claim input.remaining() <= (old input).remaining()
   claim if succeeds and not result.is_empty() { input.remaining() < (old input).remaining() }
 
-  _ = skip_gap(edit input)
+  skip_gap(edit input)
   start = input.offset()
   if not input.eat("'") { return input.eat_chars_while(is_bare) }
 
@@ -117,7 +117,7 @@ fn skip_length(edit input: scan.Scanner) {
   claim input.remaining() <= (old input).remaining()
 
   if not eat_mark(edit input, ":") { return }
-  _ = skip_gap(edit input)
+  skip_gap(edit input)
   start = input.offset()
   if input.eat_chars_while(is_bare).to_float() is none {
     fail input.error_at(start, "expected a branch length")

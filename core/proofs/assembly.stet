@@ -1,4 +1,4 @@
-// Why a shape that whose nodes are the agreed sets has just the agreed groups.
+// Why a shape whose nodes are the agreed sets has just the agreed groups.
 
 part of assembly
 

@@ -1,4 +1,4 @@
-// Facts about the weights of a node's children.
+// Facts about a node's ancestors, and about the weights of its children.
 
 part of links
 
