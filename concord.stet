@@ -16,8 +16,17 @@ part prune/pruner
 part prune/steps
 part prune/groups
 part prune/reports
-part terms
-part prune_terms
+
+// The words that the public calls' claims are written in. Those about numbered leaves, merges and
+// Newick text are in the modules of core/.
+part terms/tree
+part terms/common
+part terms/compare
+part terms/consensus
+part terms/wanderers
+part terms/prune
+
+// The lemmas, and the words that only they and the private functions need.
 part proofs/tree
 part proofs/from_groups
 part proofs/compare

@@ -106,61 +106,3 @@ pub fn Consensus.newick(self) -> Text {
 
   newick.write(@tree.leaves, @tree.shape, @supports)
 }
-
-// Whether a threshold can be asked of this many trees.
-spec fn Threshold.suits(self, tree_count: Int) -> Bool {
-  if self is :at_least(count) { tree_count < 2 * count and count <= tree_count } else { true }
-}
-
-// Whether a group is agreed, if `count` of the trees have it.
-spec fn Threshold.is_met(self, count: Int, tree_count: Int) -> Bool {
-  match self {
-    :majority => 2 * count > tree_count
-    :unanimous => count == tree_count
-    :at_least(least) => count >= least
-  }
-}
-
-// Whether its groups are just those that at least `needed` of the trees have on its leaves, each
-// with its true support. So it has as many as the claims about wandering leaves count as agreed.
-spec fn Consensus.is_true_of(self, trees: [Tree], needed: Int) -> Bool {
-  opaque
-
-  claim if result {
-    @tree.shape.groups.size == agreed_among(trees, needed, @tree.leaves)
-  }
-
-  (every at, group in @tree.shape.groups {
-    every names: List<Text> {
-      if @tree.lists(group, names) {
-        @supports[at] == support_among(trees, @tree.leaves, names) and @supports[at] >= needed
-      }
-    }
-  })
-    and (every names: List<Text> {
-      if can_be_group(@tree.leaves, names) and support_among(trees, @tree.leaves, names) >= needed {
-        any group in @tree.shape.groups { @tree.is_named(group, names) }
-      }
-    })
-    and @tree.shape.groups.size == agreed_among(trees, needed, @tree.leaves)
-}
-
-// Whether any two of the tree's groups are both in one of these trees, on its leaves.
-spec fn Tree.has_only_seen_pairs(self, trees: [Tree]) -> Bool {
-  every a in @shape.groups {
-    every b in @shape.groups {
-      any tree in trees {
-        tree.has_among(@leaves, @list_of(a)) and tree.has_among(@leaves, @list_of(b))
-      }
-    }
-  }
-}
-
-// The leaves of one of the tree's groups, in ascending order.
-spec fn Tree.list_of(self, group: Span) -> List<Text> {
-  opaque
-
-  claim @lists(group, result)
-
-  @leaves.filter(name => @holds(group, name))
-}

@@ -2,6 +2,23 @@
 
 part of concord
 
+// Whether the tree's groups are just those nodes of `links` that have two leaves or more, but not
+// all. `names` has the name of each leaf of `links`.
+spec fn Tree.has_nodes_of(self, links: Links, names: [Text]) -> Bool {
+  (every group in @shape.groups {
+    any node in 0..links.node_parents.size { @is_node(group, links, names, node) }
+  })
+    and every node in 0..links.node_parents.size {
+      if links.is_group(node) {
+        any group in @shape.groups { @is_node(group, links, names, node) }
+      }
+    }
+}
+
+spec fn Tree.is_node(self, group: Span, links: Links, names: [Text], node: Int) -> Bool {
+  every leaf, name in names { @holds(group, name) == links.holds(node, leaf) }
+}
+
 proof fn names_have_their_numbers(names: [Text]) {
   require is_ascending(names)
   claim every number, name in names { number_of(names, name) == number }

@@ -1,5 +1,5 @@
-// The words that the claims about a pruning are written in. They speak of leaves by name, and use
-// none of the code that prunes.
+// The words of the claims about a pruning. They speak of leaves by name, and use none of the code
+// that prunes.
 
 part of concord
 
@@ -7,6 +7,18 @@ spec fn can_prune(trees: [Tree], threshold: Threshold, protected: [Text]) -> Boo
   has_common_leaf(trees)
     and threshold.suits(trees.size)
     and every name in protected { is_common(trees, name) }
+}
+
+spec fn Problem.is_true_of_protected(
+  self,
+  trees: [Tree],
+  threshold: Threshold,
+  protected: [Text],
+) -> Bool {
+  match self {
+    :bad_protected_leaf(name) => protected.has(name) and not is_common(trees, name)
+    else => @is_true_of_threshold(trees, threshold)
+  }
 }
 
 spec fn leaves_but(names: [Text], removed: [Text]) -> List<Text> {

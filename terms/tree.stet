@@ -1,4 +1,4 @@
-// The words that the package's claims are written in. They speak of leaves by name.
+// The words of the claims about one tree. They speak of leaves by name.
 
 part of concord
 
@@ -26,6 +26,15 @@ spec fn Tree.holds(self, group: Span, name: Text) -> Bool {
 // Whether these are the leaves in one of the tree's groups, in ascending order.
 spec fn Tree.lists(self, group: Span, names: [Text]) -> Bool {
   is_ascending(names) and every name: Text { names.has(name) == @holds(group, name) }
+}
+
+// The leaves of one of the tree's groups, in ascending order.
+spec fn Tree.list_of(self, group: Span) -> List<Text> {
+  opaque
+
+  claim @lists(group, result)
+
+  @leaves.filter(name => @holds(group, name))
 }
 
 // Whether every group of `other` is a group of this tree too.
@@ -74,23 +83,6 @@ spec fn Tree.has_just(self, names: [Text]) -> Bool {
   (every name in names { @leaves.has(name) }) and every leaf in @leaves { names.has(leaf) }
 }
 
-// Whether the tree's groups are just those nodes of `links` that have two leaves or more, but not
-// all. `names` has the name of each leaf of `links`.
-spec fn Tree.has_nodes_of(self, links: Links, names: [Text]) -> Bool {
-  (every group in @shape.groups {
-    any node in 0..links.node_parents.size { @is_node(group, links, names, node) }
-  })
-    and every node in 0..links.node_parents.size {
-      if links.is_group(node) {
-        any group in @shape.groups { @is_node(group, links, names, node) }
-      }
-    }
-}
-
-spec fn Tree.is_node(self, group: Span, links: Links, names: [Text], node: Int) -> Bool {
-  every leaf, name in names { @holds(group, name) == links.holds(node, leaf) }
-}
-
 // Whether `shape` is this tree on just these leaves, which it numbers by their positions. Its
 // groups are what's left of the tree's, wherever that's two leaves or more, but not all.
 spec fn Tree.restricts_to(self, names: [Text], shape: Shape) -> Bool {
@@ -115,54 +107,6 @@ spec fn Tree.survives(self, group: Span, names: [Text]) -> Bool {
   (any a in 0..names.size {
     any b in 0..a { @holds(group, names[a]) and @holds(group, names[b]) }
   }) and any name in names { not @holds(group, name) }
-}
-
-spec fn is_common(trees: [Tree], name: Text) -> Bool {
-  every tree in trees { tree.leaves.has(name) }
-}
-
-spec fn has_common_leaf(trees: [Tree]) -> Bool {
-  trees.size > 0 and any name in trees[0].leaves { is_common(trees, name) }
-}
-
-// Whether a refusal names something that really is wrong with these trees.
-spec fn Problem.is_true_of_trees(self, trees: [Tree]) -> Bool {
-  match self {
-    :no_trees => trees.size == 0
-    :no_common_leaves => trees.size > 0 and not has_common_leaf(trees)
-    :bad_threshold(_) | :bad_protected_leaf(_) => false
-  }
-}
-
-spec fn Problem.is_true_of_threshold(self, trees: [Tree], threshold: Threshold) -> Bool {
-  match self {
-    :bad_threshold(count) => threshold == :at_least(count) and not threshold.suits(trees.size)
-    else => @is_true_of_trees(trees)
-  }
-}
-
-spec fn Problem.is_true_of_protected(
-  self,
-  trees: [Tree],
-  threshold: Threshold,
-  protected: [Text],
-) -> Bool {
-  match self {
-    :bad_protected_leaf(name) => protected.has(name) and not is_common(trees, name)
-    else => @is_true_of_threshold(trees, threshold)
-  }
-}
-
-// Whether these are the leaves that all of the trees have, in ascending order.
-spec fn are_common(trees: [Tree], names: [Text]) -> Bool {
-  is_ascending(names) and every name: Text { names.has(name) == is_common(trees, name) }
-}
-
-// Whether these are the leaves that some of the trees have and others don't, in ascending order.
-spec fn are_left_out(trees: [Tree], names: [Text]) -> Bool {
-  is_ascending(names) and every name: Text {
-    names.has(name) == (trees.any(tree => tree.leaves.has(name)) and not is_common(trees, name))
-  }
 }
 
 spec fn are_among(groups: [List<Text>], leaves: [Text]) -> Bool {
@@ -224,44 +168,4 @@ spec fn Tree.is_cluster(
 
 spec fn Tree.is_named(self, group: Span, names: [Text]) -> Bool {
   every leaf in @leaves { @holds(group, leaf) == names.has(leaf) }
-}
-
-// Whether `names` has two or more of these leaves, but not all of them.
-spec fn can_be_group(leaves: [Text], names: [Text]) -> Bool {
-  (any a in 0..leaves.size {
-    any b in 0..a { names.has(leaves[a]) and names.has(leaves[b]) }
-  }) and any leaf in leaves { not names.has(leaf) }
-}
-
-// Whether the tree has a group whose common leaves are just those in `names`.
-spec fn Tree.has_among(self, common: [Text], names: [Text]) -> Bool {
-  any group in @shape.groups {
-    every name in common { @holds(group, name) == names.has(name) }
-  }
-}
-
-// How many of the trees have such a group.
-spec fn support_among(trees: [Tree], common: [Text], names: [Text]) -> Int {
-  trees.count(tree => tree.has_among(common, names))
-}
-
-// What's left of each of the tree's groups on just these leaves.
-spec fn Tree.masks_on(self, names: [Text]) -> List<Mask> {
-  masks_of(@shape, numbers_in(@leaves, names))
-}
-
-spec fn numbers_in(leaves: [Text], names: [Text]) -> List<Int> {
-  opaque
-
-  claim result.size == names.size
-    and every at, name in names { result[at] == number_of(leaves, name) }
-
-  names.map(name => number_of(leaves, name))
-}
-
-// How many groups at least `needed` of the trees have, on just these leaves.
-spec fn agreed_among(trees: [Tree], needed: Int, names: [Text]) -> Int {
-  opaque
-
-  agreed_masks(trees.map(tree => tree.masks_on(names)), needed).size
 }
