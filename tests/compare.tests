@@ -1,6 +1,7 @@
 import concord { Tree, Unshared }
 import random
 import ./model
+import ./samples
 
 test "shared and unshared groups are counted" {
   found = concord.compare(Tree.parse("(((a,b),c),(d,e))"), Tree.parse("((e,d),(a,(c,b)))"))
@@ -18,7 +19,7 @@ test "trees with no leaf in common can't be compared" {
 
 test "a comparison agrees with the model" (seed: u32) {
   var rng = random.new(seed)
-  trees = model.rivals(edit rng, 2)
+  trees = samples.rivals(edit rng, 2)
   common = model.on_common_leaves(trees)
   (first, second) = (common[0], common[1])
 
@@ -45,7 +46,7 @@ test "trees that differ only in where their root is are different" {
 
 test "conflicts agree with the model" (seed: u32) {
   var rng = random.new(seed)
-  trees = model.rivals(edit rng, 2).map(tree => {
+  trees = samples.rivals(edit rng, 2).map(tree => {
     model.Plain { ..tree, groups: tree.groups.filter(_ => rng.chance(0.6)) }
   })
 
@@ -58,8 +59,8 @@ test "conflicts agree with the model" (seed: u32) {
 // This tries every set of five leaves, as the bits of a number.
 test "a group conflicts exactly when it can't be added to the other tree" (seed: u32) {
   var rng = random.new(seed)
-  leaves = model.leaf_names(5)
-  rival = model.random_tree(edit rng, leaves)
+  leaves = samples.leaf_names(5)
+  rival = samples.random_tree(edit rng, leaves)
   for bits in 0..1 << leaves.size {
     group = List.filled_by(5, at => at).filter(at => (bits >> at) & 1 == 1).map(at => leaves[at])
     fits = {

@@ -1,6 +1,7 @@
 import concord { SupportedGroup, Threshold, Tree }
 import random
 import ./model
+import ./samples
 
 fn agreed(trees: Str, threshold: Threshold = :majority) -> Text {
   concord.consensus(Tree.parse_all(trees), threshold).newick()
@@ -46,7 +47,7 @@ test "one tree is its own consensus, and no trees have none" {
 
 test "a consensus agrees with the model" (seed: u32) {
   var rng = random.new(seed)
-  trees = model.rivals(edit rng, rng.between(1, 8))
+  trees = samples.rivals(edit rng, rng.between(1, 8))
   common = model.on_common_leaves(trees)
   for needed in trees.size / 2 + 1..=trees.size {
     found = concord.consensus(trees.map(tree => tree.real()), :at_least(needed))
@@ -59,7 +60,7 @@ test "a consensus agrees with the model" (seed: u32) {
 
 test "the order of the trees never matters" (seed: u32) {
   var rng = random.new(seed)
-  var trees = model.rivals(edit rng, rng.between(1, 8)).map(tree => tree.real())
+  var trees = samples.rivals(edit rng, rng.between(1, 8)).map(tree => tree.real())
   before = concord.consensus(trees)
   rng.shuffle(edit trees)
   expect concord.consensus(trees) == before

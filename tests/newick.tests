@@ -1,6 +1,7 @@
 import concord { ParseError, Tree }
 import random
 import ./model
+import ./samples
 
 fn rewritten(text: Str) -> Text { Tree.parse(text).newick() }
 
@@ -108,7 +109,7 @@ fn shuffled_newick(edit rng: random.Rng, leaves: [Text], groups: [List<Text>]) -
 
 test "the order of children never matters" (seed: u32) {
   var rng = random.new(seed)
-  plain = model.random_tree(edit rng, model.leaf_names(rng.between(1, 14)))
+  plain = samples.random_tree(edit rng, samples.leaf_names(rng.between(1, 14)))
   tree = Tree.parse(shuffled_newick(edit rng, plain.leaves, plain.groups))
   expect tree.groups().sorted() == plain.groups
   expect tree == plain.real() and tree.newick() == plain.real().newick()
@@ -117,7 +118,7 @@ test "the order of children never matters" (seed: u32) {
 test "a tree reads back, whatever its leaves are called" (names: List<Text>, seed: u32) {
   var rng = random.new(seed)
   leaves = Set.of(names.filter(name => not name.is_empty()) + ["x"]).keys()
-  tree = model.random_tree(edit rng, leaves).real()
+  tree = samples.random_tree(edit rng, leaves).real()
   expect Tree.parse(tree.newick()) == tree
 }
 
@@ -180,7 +181,7 @@ fn node_tokens(edit rng: random.Rng, leaves: [Text], groups: [List<Text>]) -> Li
 // it.
 fn written_tree(edit rng: random.Rng) -> (model.Plain, List<Text>) {
   leaves = rng.sample(awkward_names, rng.between(1, 9))
-  plain = model.random_tree(edit rng, leaves)
+  plain = samples.random_tree(edit rng, leaves)
   tokens = node_tokens(edit rng, plain.leaves, plain.groups) + [";"]
   (plain, tokens.map(token => token + one_of(edit rng, gaps)))
 }

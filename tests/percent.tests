@@ -1,5 +1,5 @@
 import concord { Ranking, Tree }
-import ./model
+import ./samples
 
 // Compares two trees in both orders.
 fn check_pair(first: Str, second: Str, distance: Int, percent: Int) {
@@ -34,7 +34,7 @@ test "with fewer than three common leaves, the percentage is 0" {
 }
 
 test "a distance of 1 is 1%, even on more than 102 leaves, where it's nearer to 0%" {
-  rest = model.leaf_names(each(100, 101, 1000)).join(",")
+  rest = samples.leaf_names(each(100, 101, 1000)).join(",")
   check_pair("((a,b),{rest});", "(a,b,{rest});", distance: 1, percent: 1)
 }
 
@@ -86,7 +86,7 @@ test "a ranking in which no distance is possible is all 0%" {
 }
 
 test "places with the same percentage are still ranked by their counts" {
-  rest = model.leaf_names(96).join(",")
+  rest = samples.leaf_names(96).join(",")
   trees = Tree.parse_all("((a,b),(c,d),{rest}); ((a,b),c,d,{rest});")
   expect concord.rank(Tree.parse("(a,b,c,d,{rest});"), trees).rows() == [(1, 1, 1), (0, 2, 1)]
 }

@@ -3,15 +3,16 @@
 import concord { Pruning, Tree }
 import random
 import ./model { Plain }
+import ./samples
 
 data Question { trees: List<Plain>, needed: Int, protected: List<Text>, limit: Size? }
 
 fn any_question(edit rng: random.Rng, leaf_count: Int, tree_count: Int) -> Question {
-  leaves = model.leaf_names(leaf_count)
+  leaves = samples.leaf_names(leaf_count)
   trees = if rng.chance(0.75) {
-    model.rivals_with_packs(edit rng, leaves, tree_count)
+    samples.rivals_with_packs(edit rng, leaves, tree_count)
   } else {
-    model.rivals_on(edit rng, leaves, tree_count, restless_count: 5)
+    samples.rivals_on(edit rng, leaves, tree_count, restless_count: 5)
   }
 
   common = model.on_common_leaves(trees)[0].leaves
@@ -70,7 +71,8 @@ test "prunings of a category, whole or scattered, agree with the model" {
   var rng = random.new(1), scattered = 0
   for _ in 0..400 {
     tree_count = rng.between(2, 6)
-    trees = model.rivals_with_category(edit rng, model.leaf_names(rng.between(12, 20)), tree_count)
+    trees =
+      samples.rivals_with_category(edit rng, samples.leaf_names(rng.between(12, 20)), tree_count)
     needed = rng.between(tree_count / 2 + 1, tree_count)
     removed = Question { trees, needed, protected: [], limit: none }.check_against_model().removed
     if 1 < Set.of(removed.map(leaf => leaf.homes)).size < removed.size { scattered += 1 }

@@ -1,6 +1,7 @@
 import concord { Ranking, Tree }
 import random
 import ./model
+import ./samples
 
 fn Ranking.pairs(self) -> List<(Int, Int)> { @places.map(place => (place.index, place.distance)) }
 
@@ -29,7 +30,7 @@ fn plain_ranking(distances: [Int]) -> List<(Int, Int)> {
 
 test "both rankings agree with the model" (seed: u32) {
   var rng = random.new(seed)
-  trees = model.rivals(edit rng, rng.between(1, 8))
+  trees = samples.rivals(edit rng, rng.between(1, 8))
   common = model.on_common_leaves(trees)
   real = trees.map(tree => tree.real())
 

@@ -4,6 +4,7 @@
 import concord { Place, Wanderer }
 import random
 import ./model { Plain }
+import ./samples
 
 fn check_comparison(first: Plain, second: Plain) {
   common = model.on_common_leaves([first, second])
@@ -42,7 +43,7 @@ fn any_threshold(edit rng: random.Rng, trees: [Plain]) -> Int {
 
 test "every pair of trees on five leaves is compared as the model does" {
   set_time_limit(120s)
-  trees = model.every_tree(model.leaf_names(5))
+  trees = samples.every_tree(samples.leaf_names(5))
   expect trees.size == 236
   for at, first in trees {
     for second in trees[at..] { check_comparison(first, second) }
@@ -51,7 +52,7 @@ test "every pair of trees on five leaves is compared as the model does" {
 
 test "every three trees on four leaves have the model's wanderers" {
   set_time_limit(120s)
-  trees = model.every_tree(model.leaf_names(4))
+  trees = samples.every_tree(samples.leaf_names(4))
   for i, first in trees {
     for j in i..trees.size {
       for third in trees[j..] {
@@ -64,8 +65,8 @@ test "every three trees on four leaves have the model's wanderers" {
 test "conflicts among many leaves agree with the model" (seed: u32) {
   set_time_limit(120s)
   var rng = random.new(seed)
-  leaves = model.leaf_names(rng.between(12, 70))
-  trees = model.rivals_on(edit rng, leaves, 2, restless_count: 6).map(tree => {
+  leaves = samples.leaf_names(rng.between(12, 70))
+  trees = samples.rivals_on(edit rng, leaves, 2, restless_count: 6).map(tree => {
     Plain { ..tree, groups: tree.groups.filter(_ => rng.chance(0.7)) }
   })
 
@@ -75,8 +76,8 @@ test "conflicts among many leaves agree with the model" (seed: u32) {
 test "the rankings and consensus of many trees agree with the model" (seed: u32) {
   set_time_limit(120s)
   var rng = random.new(seed)
-  leaves = model.leaf_names(rng.between(12, 40))
-  trees = model.rivals_on(edit rng, leaves, rng.between(9, 24), restless_count: 2)
+  leaves = samples.leaf_names(rng.between(12, 40))
+  trees = samples.rivals_on(edit rng, leaves, rng.between(9, 24), restless_count: 2)
   (common, real) = (model.on_common_leaves(trees), trees.map(tree => tree.real()))
 
   distances = common.map(tree => common.map(other => model.distance(tree, other)))
@@ -94,24 +95,24 @@ test "the rankings and consensus of many trees agree with the model" (seed: u32)
 test "the wanderers among many leaves agree with the model" (seed: u32) {
   set_time_limit(120s)
   var rng = random.new(seed)
-  leaves = model.leaf_names(rng.between(12, 40))
-  trees = model.rivals_on(edit rng, leaves, rng.between(2, 6), restless_count: 3)
+  leaves = samples.leaf_names(rng.between(12, 40))
+  trees = samples.rivals_on(edit rng, leaves, rng.between(2, 6), restless_count: 3)
   check_wanderers(trees, any_threshold(edit rng, trees))
 }
 
 test "the best removal from many trees agrees with the model" (seed: u32) {
   set_time_limit(120s)
   var rng = random.new(seed)
-  leaves = model.leaf_names(rng.between(6, 13))
-  trees = model.rivals_on(edit rng, leaves, rng.between(5, 12), restless_count: 3)
+  leaves = samples.leaf_names(rng.between(6, 13))
+  trees = samples.rivals_on(edit rng, leaves, rng.between(5, 12), restless_count: 3)
   check_removal(trees, any_threshold(edit rng, trees), max_leaves: 2)
 }
 
 test "the best removal of any number of leaves agrees with the model" (seed: u32) {
   set_time_limit(120s)
   var rng = random.new(seed)
-  leaves = model.leaf_names(rng.between(7, 9))
-  trees = model.rivals_on(edit rng, leaves, rng.between(2, 4), restless_count: 8)
+  leaves = samples.leaf_names(rng.between(7, 9))
+  trees = samples.rivals_on(edit rng, leaves, rng.between(2, 4), restless_count: 8)
   check_removal(trees, any_threshold(edit rng, trees), max_leaves: rng.between(4, leaves.size + 1))
 }
 

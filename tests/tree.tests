@@ -1,6 +1,7 @@
 import concord { Tree }
 import random
 import ./model
+import ./samples
 
 test "a tree lists its leaves and groups in order" {
   tree = Tree.from_groups(["e", "d", "c", "b", "a"], [["d", "b"], ["e", "a"], ["c", "b", "d"]])
@@ -26,7 +27,7 @@ test "what isn't a tree is refused" {
 
 test "a tree has the groups that it was given, in whatever order they came" (seed: u32) {
   var rng = random.new(seed)
-  plain = model.random_tree(edit rng, model.leaf_names(rng.between(1, 14)))
+  plain = samples.random_tree(edit rng, samples.leaf_names(rng.between(1, 14)))
   var leaves = copy plain.leaves, groups = copy plain.groups
   rng.shuffle(edit leaves)
   rng.shuffle(edit groups)
@@ -39,8 +40,8 @@ test "a tree has the groups that it was given, in whatever order they came" (see
 
 test "trees with different groups aren't equal" (seed: u32) {
   var rng = random.new(seed)
-  first = model.random_tree(edit rng, model.leaf_names(4))
-  second = model.random_tree(edit rng, model.leaf_names(4))
+  first = samples.random_tree(edit rng, samples.leaf_names(4))
+  second = samples.random_tree(edit rng, samples.leaf_names(4))
   expect (first.real() == second.real()) == (first == second)
 }
 
@@ -58,7 +59,7 @@ test "a merge needs two clusters that exist and aren't merged yet" {
 
 test "each merge makes a group of both its clusters' leaves" (seed: u32) {
   var rng = random.new(seed)
-  leaves = model.leaf_names(rng.between(1, 14))
+  leaves = samples.leaf_names(rng.between(1, 14))
   var clusters: List<List<Text>> = leaves.map(leaf => [leaf])
   var unmerged = List.filled_by(leaves.size, cluster => Int(cluster)), merges = List<(Int, Int)>()
   for _ in 0..rng.below(leaves.size) {
@@ -83,7 +84,7 @@ test "removing leaves merges and dissolves groups" {
 
 test "a restricted tree has what's left of each group" (seed: u32) {
   var rng = random.new(seed)
-  plain = model.random_tree(edit rng, model.leaf_names(rng.between(1, 14)))
+  plain = samples.random_tree(edit rng, samples.leaf_names(rng.between(1, 14)))
   removed = rng.sample(plain.leaves, rng.below(plain.leaves.size))
   expected = plain.without(removed)
   expect plain.real().without(removed) == expected.real()

@@ -1,6 +1,7 @@
 import concord { Tree, Wanderer }
 import random
 import ./model
+import ./samples
 
 test "a leaf that crosses the tree hides every group on its way" {
   trees = Tree.parse_all("((((a,x),b),c),(d,e)); (((a,b),c),((d,x),e));")
@@ -29,7 +30,7 @@ test "wanderers need trees and a threshold over half" {
 
 test "the wanderers are those that the model finds by removing each leaf" (seed: u32) {
   var rng = random.new(seed)
-  trees = model.rivals(edit rng, rng.between(1, 7))
+  trees = samples.rivals(edit rng, rng.between(1, 7))
   common = model.on_common_leaves(trees)
   needed = rng.between(trees.size / 2 + 1, trees.size)
   expected =
@@ -52,7 +53,7 @@ test "leaves that wander together are only found together" {
 
 test "the best removal is the one that the model finds by trying every set" (seed: u32) {
   var rng = random.new(seed)
-  trees = model.rivals(edit rng, rng.between(2, 4))
+  trees = samples.rivals(edit rng, rng.between(2, 4))
   common = model.on_common_leaves(trees)
   needed = rng.between(trees.size / 2 + 1, trees.size)
   max_leaves = rng.between(0, 3)
@@ -66,7 +67,7 @@ test "the best removal is the one that the model finds by trying every set" (see
 
 test "removing the leaves gives a consensus with the promised number of groups" (seed: u32) {
   var rng = random.new(seed)
-  trees = model.rivals(edit rng, rng.between(2, 7)).map(tree => tree.real())
+  trees = samples.rivals(edit rng, rng.between(2, 7)).map(tree => tree.real())
   found = concord.best_removal(trees, 2)
   after = concord.consensus(trees.map(tree => tree.without(found.leaves)))
   expect after.tree.group_count() == concord.consensus(trees).tree.group_count() + found.gain
