@@ -1,5 +1,6 @@
 import concord { Tree, Unshared }
 import random
+import ./checks
 import ./model
 import ./samples
 
@@ -20,15 +21,7 @@ test "trees with no leaf in common can't be compared" {
 test "a comparison agrees with the model" (seed: u32) {
   var rng = random.new(seed)
   trees = samples.rivals(edit rng, 2)
-  common = model.on_common_leaves(trees)
-  (first, second) = (common[0], common[1])
-
-  found = concord.compare(trees[0].real(), trees[1].real())
-  expect found.distance == model.distance(first, second)
-  expect found.percent == model.percent(found.distance, first.leaves, other_trees: 1)
-  expect (found.distance == 0) == (first.groups == second.groups)
-  expect found.shared == first.groups.count(group => second.groups.has(group))
-  expect found.left_out == model.left_out(trees)
+  checks.comparison(trees[0], trees[1])
 }
 
 test "a tree that's only less detailed doesn't conflict" {
@@ -50,10 +43,7 @@ test "conflicts agree with the model" (seed: u32) {
     model.Plain { ..tree, groups: tree.groups.filter(_ => rng.chance(0.6)) }
   })
 
-  common = model.on_common_leaves(trees)
-  found = concord.compare(trees[0].real(), trees[1].real())
-  expect found.only_in_first == model.unshared(common[0], common[1])
-  expect found.only_in_second == model.unshared(common[1], common[0])
+  checks.comparison(trees[0], trees[1])
 }
 
 // This tries every set of five leaves, as the bits of a number.

@@ -1,6 +1,6 @@
 import concord { SupportedGroup, Threshold, Tree }
 import random
-import ./model
+import ./checks
 import ./samples
 
 fn agreed(trees: Str, threshold: Threshold = :majority) -> Text {
@@ -48,14 +48,7 @@ test "one tree is its own consensus, and no trees have none" {
 test "a consensus agrees with the model" (seed: u32) {
   var rng = random.new(seed)
   trees = samples.rivals(edit rng, rng.between(1, 8))
-  common = model.on_common_leaves(trees)
-  for needed in trees.size / 2 + 1..=trees.size {
-    found = concord.consensus(trees.map(tree => tree.real()), :at_least(needed))
-    expect found.tree.leaves == common[0].leaves and found.left_out == model.left_out(trees)
-    expect found.groups().map(group => group.leaves).sorted() == model.agreed(common, needed)
-    expect found.groups().all(group => group.support == model.support(common, group.leaves))
-    expect Tree.parse(found.newick()) == found.tree
-  }
+  for needed in trees.size / 2 + 1..=trees.size { checks.consensus(trees, needed) }
 }
 
 test "the order of the trees never matters" (seed: u32) {

@@ -1,6 +1,6 @@
 // A slow, plain model, written from the spec's words. Only `real` calls the package.
 
-import concord { Home, RemovedLeaf, Step, Tree, Unshared }
+import concord { Home, Place, RemovedLeaf, Step, Tree, Unshared }
 
 // Leaves and groups are in ascending order, so that `==` compares them as sets.
 pub data Plain { leaves: List<Text>, groups: List<List<Text>> }
@@ -44,6 +44,16 @@ pub fn percent(total: Int, leaves: [Text], other_trees: Int) -> Int {
   greatest = 2 * (leaves.size - 2) * other_trees
   wholes = List.filled_by(101, whole => Int(whole)).filter(whole => total == 0 or whole >= 1)
   wholes.min_by(whole => ((whole * greatest - 100 * total).abs(), -whole)) else panic("1 is one")
+}
+
+// Ranks trees by these distances. Ties keep their order.
+pub fn places(distances: [Int], leaves: [Text], other_trees: Int) -> List<Place> {
+  unsorted = List.filled_by(distances.size, index => {
+    distance = distances[index]
+    Place { index, distance, percent: percent(distance, leaves, other_trees) }
+  })
+
+  unsorted.sorted_by(place => (place.distance, place.index))
 }
 
 pub fn conflict(first: [Text], second: [Text]) -> Bool {

@@ -2,6 +2,7 @@
 
 import concord { Pruning, Tree }
 import random
+import ./checks
 import ./model { Plain }
 import ./samples
 
@@ -17,7 +18,7 @@ fn any_question(edit rng: random.Rng, leaf_count: Int, tree_count: Int) -> Quest
 
   common = model.on_common_leaves(trees)[0].leaves
   Question {
-    needed: rng.between(tree_count / 2 + 1, tree_count),
+    needed: samples.any_threshold(edit rng, tree_count),
     protected: if rng.chance(0.3) { common.filter(_ => rng.chance(0.2)) } else { [] },
     limit: if rng.chance(0.3) { rng.between(0, 5) } else { none },
     trees,
@@ -39,10 +40,7 @@ fn Question.check_against_model(self) -> Pruning {
   expect found.left_out == model.left_out(@trees)
 
   kept = common.map(tree => tree.without(removed.map(leaf => leaf.name)))
-  groups = found.consensus.groups()
-  expect found.consensus.tree.leaves == kept[0].leaves
-  expect groups.map(group => group.leaves).sorted() == model.agreed(kept, @needed)
-  expect groups.all(group => group.support == model.support(kept, group.leaves))
+  checks.consensus_of(found.consensus, kept, @needed)
   found
 }
 
@@ -73,7 +71,7 @@ test "prunings of a category, whole or scattered, agree with the model" {
     tree_count = rng.between(2, 6)
     trees =
       samples.rivals_with_category(edit rng, samples.leaf_names(rng.between(12, 20)), tree_count)
-    needed = rng.between(tree_count / 2 + 1, tree_count)
+    needed = samples.any_threshold(edit rng, tree_count)
     removed = Question { trees, needed, protected: [], limit: none }.check_against_model().removed
     if 1 < Set.of(removed.map(leaf => leaf.homes)).size < removed.size { scattered += 1 }
   }

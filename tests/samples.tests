@@ -132,3 +132,8 @@ fn with_pack_moved(edit rng: random.Rng, tree: Plain, pack: [Text]) -> Plain {
 
   plain(tree.leaves, sets + [target, target + pack, pack] + random_tree(edit rng, pack).groups)
 }
+
+// How many of the trees have to have a group, from just over half to all.
+pub fn any_threshold(edit rng: random.Rng, tree_count: Int) -> Int {
+  rng.between(tree_count / 2 + 1, tree_count)
+}

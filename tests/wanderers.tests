@@ -1,6 +1,6 @@
 import concord { Tree, Wanderer }
 import random
-import ./model
+import ./checks
 import ./samples
 
 test "a leaf that crosses the tree hides every group on its way" {
@@ -31,15 +31,7 @@ test "wanderers need trees and a threshold over half" {
 test "the wanderers are those that the model finds by removing each leaf" (seed: u32) {
   var rng = random.new(seed)
   trees = samples.rivals(edit rng, rng.between(1, 7))
-  common = model.on_common_leaves(trees)
-  needed = rng.between(trees.size / 2 + 1, trees.size)
-  expected =
-    common[0].leaves.map(name => Wanderer { name, gain: model.gain(common, needed, [name]) })
-
-  found = concord.wanderers(trees.map(tree => tree.real()), :at_least(needed))
-  expect found.leaves == expected.filter(leaf => leaf.gain > 0).sorted_by(leaf => -leaf.gain)
-  expect found.agreed == model.agreed(common, needed).size
-  expect found.left_out == model.left_out(trees)
+  checks.wanderers(trees, samples.any_threshold(edit rng, trees.size))
 }
 
 test "leaves that wander together are only found together" {
@@ -54,15 +46,8 @@ test "leaves that wander together are only found together" {
 test "the best removal is the one that the model finds by trying every set" (seed: u32) {
   var rng = random.new(seed)
   trees = samples.rivals(edit rng, rng.between(2, 4))
-  common = model.on_common_leaves(trees)
-  needed = rng.between(trees.size / 2 + 1, trees.size)
-  max_leaves = rng.between(0, 3)
-  best = model.best_removal(common, needed, max_leaves)
-
-  found = concord.best_removal(trees.map(tree => tree.real()), max_leaves, :at_least(needed))
-  expect found.leaves == best and found.gain == model.gain(common, needed, best)
-  expect found.agreed == model.agreed(common, needed).size
-  expect found.left_out == model.left_out(trees)
+  needed = samples.any_threshold(edit rng, trees.size)
+  checks.best_removal(trees, needed, max_leaves: rng.between(0, 3))
 }
 
 test "removing the leaves gives a consensus with the promised number of groups" (seed: u32) {
