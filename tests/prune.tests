@@ -1,4 +1,5 @@
-import concord { Home, RemovedLeaf, Step, Tree }
+import concord { RemovedLeaf, Tree }
+import /test/support/answers { home, put_back, removal, torn }
 
 const two_wanderers =
   "(((((a,x),b),c),d),((((e,y),f),g),h)); ((((a,b),c),(d,x)),(((e,f),(g,y)),h));"
@@ -10,17 +11,6 @@ const false_lead = "(((e,((b,d),g)),f),(c,a)); ((e,(b,f)),((c,(d,g)),a));"
 const one_has_z = """
   ((((a,x),b),c),(d,e)); ((((a,x),b),c),(d,e),z); (((a,b),c),((d,e),x)); ((((a,b),c),(d,e)),x);
   """
-
-fn removal(leaves: [Text], gain: Int) -> Step { Step { action: :removed, leaves, gain } }
-
-fn put_back(leaf: Str, gain: Int) -> Step { Step { action: :put_back, leaves: [leaf], gain } }
-
-// A leaf that has a different neighbor in each of two trees.
-fn torn(name: Str, cost: Int, first: Str, second: Str) -> RemovedLeaf {
-  RemovedLeaf { name, cost, homes: [home([first], 1), home([second], 1)] }
-}
-
-fn home(leaves: [Text], tree_count: Int) -> Home { Home { leaves, tree_count } }
 
 test "the leaf that gains the most is removed first" {
   found = concord.prune(Tree.parse_all(two_wanderers))

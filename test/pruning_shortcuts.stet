@@ -1,8 +1,12 @@
-// Checks that a pruning's time goes by what the trees disagree on. Each limit comes from timing a
-// simpler job on the same trees, so it holds on a slow machine too.
-import concord { Home, Pruning, RemovedLeaf, Step, Threshold, Tree }
+// Checks the three shortcuts that keep a pruning fast: it spends little on leaves that are left
+// out, on groups that already agree, and on removed leaves that sit together. Each limit comes from
+// timing a simpler job on the same trees, so it holds on a slow machine too.
+import concord { Pruning, Threshold, Tree }
 import random
 import tasks
+import ./support/answers { removal, torn }
+import ./support/running { check, timed, with_time }
+import ./support/trees { chain, hang, joined, leaf_names, listed }
 
 fn main() {
   for seed in 0..4 {
@@ -20,7 +24,7 @@ fn main() {
 fn left_out_leaves_cost_little(seed: Size) {
   var rng = random.new(seed)
   trees = List.filled_by(rng.between(6, 12), which => {
-    var parts = List.filled_by(80, number => "n{number}")
+    var parts = leaf_names(80)
     for pack in 0..12 { hang(edit rng, edit parts, "(x{pack},y{pack})") }
     for extra in 0..if which == 0 { 0 } else { 10 } {
       hang(edit rng, edit parts, "({listed(1_000, "(o{extra}_#,n{extra}_#)")})")
@@ -67,7 +71,7 @@ fn removed_leaves_cost_little(seed: Size) {
   var rng = random.new(seed)
   items = List.filled_by(10_000, number => "x{number}")
   trees = List.filled_by(5, which => {
-    var parts = List.filled_by(300, number => "n{number}"), order = copy items
+    var parts = leaf_names(300), order = copy items
     rng.shuffle(edit order)
     if which < 4 {
       var place = random.stream(seed, which % 2)
@@ -75,7 +79,7 @@ fn removed_leaves_cost_little(seed: Size) {
     } else {
       for piece in order.chunks(2_000) {
         edit host = parts[rng.below(parts.size)]
-        host = "{"(".repeat(piece.size)}{host},{piece.join("),")})"
+        host = chain([host] + piece)
       }
     }
 
@@ -119,14 +123,13 @@ fn one_large_category() {
   names = Tree.parse(other).leaves
   check(found.steps == [removal(names, 3)] and found.agreed_before == 1 and found.agreed_after == 4)
   check(found.consensus.newick() == "(((((a,b)2,c)2,d)2,e)2,f);")
-  check(found.removed == names.map(name => torn(name, 4, "a", "f", 1)))
+  check(found.removed == names.map(name => torn(name, 4, "a", "f")))
 }
 
 // Prunes the trees, in the time of a hundred consensus trees.
 fn pruned_quickly(name: Str, trees: [Tree], threshold: Threshold = :majority) -> Pruning {
-  start = Clock.monotonic()
-  _ = concord.consensus(trees)
-  in_time(name, (Clock.monotonic() - start) * 100, () => concord.prune(trees, threshold))
+  (_, time) = with_time(() => concord.consensus(trees))
+  in_time(name, time * 100, () => concord.prune(trees, threshold))
 }
 
 // Asks about the trees, in about the time that it takes to cut them down to the first one's leaves
@@ -136,9 +139,8 @@ fn as_fast_as_by_hand<T: Copy + Owned, E: Copy>(
   trees: [Tree],
   ask: concurrent fn([Tree]) -> T fails E,
 ) -> T {
-  start = Clock.monotonic()
-  _ = ask(trees.map(tree => tree.restricted_to(trees[0].leaves)))
-  in_time(name, (Clock.monotonic() - start) * 3, () => ask(trees))
+  (_, time) = with_time(() => ask(trees.map(tree => tree.restricted_to(trees[0].leaves))))
+  in_time(name, time * 3, () => ask(trees))
 }
 
 // Fails if the call needs more than its time, and a second to spare.
@@ -147,50 +149,11 @@ fn in_time<T: Copy + Owned, E: Copy>(
   time: Duration,
   call: concurrent fn() -> T fails E,
 ) -> T {
-  (start, limit) = (Clock.monotonic(), time + 1s)
-  answer = tasks.isolated(limits: tasks.Limits { cpu: :total(limit) }, call) catch e {
-    panic("{name}, given {limit.ms()} ms: {e}")
-  }
-
-  Console.print("{name}: {(Clock.monotonic() - start).ms()} ms of {limit.ms()}")
-  answer
-}
-
-// Joins some parts into a tree. The seed decides how, and whether it's deep and fully detailed.
-fn joined(seed: Size, parts: [Text]) -> Text {
-  var rng = random.new(seed), clusters = copy parts
-  (is_deep, most_children) = (seed % 2 == 0, if seed % 4 < 2 { 2 } else { 5 })
-  while clusters.size > 1 {
-    children = List.filled_by(min(rng.between(2, most_children), clusters.size), child => {
-      is_latest = is_deep and child == 0
-      clusters.swap_remove(if is_latest { clusters.size - 1 } else { rng.below(clusters.size) })
-    })
-
-    clusters.push("({children.join(",")})")
-  }
-
-  clusters[0]
-}
-
-// Puts a subtree beside one of the parts.
-fn hang(edit rng: random.Rng, edit parts: [Text], subtree: Str) {
-  edit host = parts[rng.below(parts.size)]
-  host = "({host},{subtree})"
-}
-
-// Repeats a pattern, with each number in turn for its `#`.
-fn listed(count: Size, pattern: Str) -> Text {
-  List.filled_by(count, number => pattern.replace("#", "{number}")).join(",")
-}
-
-fn removal(leaves: [Text], gain: Int) -> Step { Step { action: :removed, leaves, gain } }
-
-// A leaf that has two neighbors, each in `tree_count` of the trees.
-fn torn(name: Str, cost: Int, first: Str, second: Str, tree_count: Size) -> RemovedLeaf {
-  homes = [Home { leaves: [first], tree_count }, Home { leaves: [second], tree_count }]
-  RemovedLeaf { name, cost, homes }
-}
-
-fn check(is_right: Bool) {
-  if not is_right { panic("that answer was wrong") }
+  limit = time + 1s
+  label = "{name}, given {limit.ms()} ms"
+  timed(label, () => {
+    tasks.isolated(limits: tasks.Limits { cpu: :total(limit) }, call) catch e {
+      panic("{label}: {e}")
+    }
+  })
 }

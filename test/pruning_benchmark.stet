@@ -1,6 +1,9 @@
-// Prunes large trees whose wanderers are known, and prints how long each pruning takes.
+// Measures the prunings in README.md's table, and checks their answers. Only the first has a limit
+// on its time.
 import concord { Tree }
 import random
+import ./support/running { check, with_time }
+import ./support/trees { hang, joined_unsurely, leaf_names, listed }
 
 // Trees of `steady` leaves, and some more that wander in packs. A share of the nodes is `unsure`,
 // which means that each tree joins their three children in its own way.
@@ -12,7 +15,7 @@ fn main() {
   _ = prune(Run { tree_count: 100, steady: 200, packs: 10, unsure: 0.1 })
   _ = prune(Run { tree_count: 100, steady: 200, packs: 10, pack_size: 2, unsure: 0.1 })
 
-  // These take half a minute even when optimized, so only slow/larger_pruning.sh runs them.
+  // These take half a minute even when optimized, so only slow/pruning_benchmark.sh runs them.
   if Env.args().is_empty() { return }
   _ = prune(Run { tree_count: 1000, steady: 200, packs: 10, unsure: 0.1 })
   _ = prune(Run { tree_count: 100, steady: 1000, packs: 50 })
@@ -22,9 +25,7 @@ fn main() {
 
 fn prune(run: Run) -> Duration {
   trees = run.trees()
-  start = Clock.monotonic()
-  found = concord.prune(trees)
-  time = Clock.monotonic() - start
+  (found, time) = with_time(() => concord.prune(trees))
   Console.print(
     "{run}: {found.agreed_before} to {found.agreed_after} in {found.steps.size} steps, {time.ms()} ms"
   )
@@ -47,27 +48,13 @@ fn Run.trees(self) -> List<Tree> {
   List.filled_by(@tree_count, _ => Tree.parse(@newick(edit rng)) catch e { panic("{e}") })
 }
 
-// Every tree draws the same steady nodes, and its own place for each pack. Most nodes have the one
-// before as a child, which makes the tree deep enough for a pack to hide many groups.
+// Every tree has the same steady nodes, and its own place for each pack. The tree is deep enough
+// for a pack to hide many groups.
 fn Run.newick(self, edit rng: random.Rng) -> Text {
-  var clusters = List<Text>.filled_by(@steady, leaf => "n{leaf}"), same = random.new(2)
+  var parts = leaf_names(@steady)
   for pack in 0..@packs {
-    leaves = List.filled_by(@pack_size, leaf => "w{pack}_{leaf}")
-    edit host = clusters[rng.below(clusters.size)]
-    host = "({host},({leaves.join(",")}))"
+    hang(edit rng, edit parts, "({listed(@pack_size, "w{pack}_#")})")
   }
 
-  while clusters.size > 1 {
-    width = if clusters.size > 2 and same.chance(@unsure) { 3 } else { 2 }
-    if same.chance(0.05) { same.shuffle(edit clusters) }
-    var children = clusters.split_off(clusters.size - width)
-    rng.shuffle(edit children)
-    clusters.push("(({children[1..].join(",")}),{children[0]})")
-  }
-
-  clusters[0]
-}
-
-fn check(is_right: Bool) {
-  if not is_right { panic("that answer was wrong, or late") }
+  joined_unsurely(edit rng, parts, @unsure)
 }

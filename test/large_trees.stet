@@ -1,6 +1,8 @@
 // Runs every call on large trees whose answers are known, and prints how long each takes.
 import concord { Tree }
 import random
+import ./support/running { check, timed }
+import ./support/trees { chain, leaf_names, merged }
 
 fn main() {
   chains(100_000)
@@ -37,7 +39,7 @@ fn unrelated(leaf_count: Size, tree_count: Size) {
   Console.print("{tree_count} unrelated trees of {leaf_count} leaves")
   var rng = random.new(1)
   names = leaf_names(leaf_count)
-  trees = timed("from_merges", () => List.filled_by(tree_count, _ => random_tree(edit rng, names)))
+  trees = timed("from_merges", () => List.filled_by(tree_count, _ => merged(edit rng, names)))
 
   pair = timed("compare", () => concord.compare(trees[0], trees[1]))
   check(pair.distance == 2 * (leaf_count - 2 - pair.shared))
@@ -55,33 +57,4 @@ fn wandering_pair(length: Size) {
   trees = [chain(["x", "y"] + names), chain(names + ["x", "y"])].map(text => Tree.parse(text))
   found = timed("best_removal", () => concord.best_removal(trees, 2))
   check(found.leaves == ["x", "y"] and found.gain == length - 2)
-}
-
-fn leaf_names(count: Size) -> List<Text> { List.filled_by(count, number => "n{number}") }
-
-fn chain(names: [Text]) -> Text {
-  "{"(".repeat(names.size - 1)}{names[0]},{names[1..].join("),")});"
-}
-
-fn random_tree(edit rng: random.Rng, names: [Text]) -> Tree {
-  var unmerged = List<Int>.filled_by(names.size, cluster => cluster), merges = List<(Int, Int)>()
-  while unmerged.size > 1 {
-    left = unmerged.swap_remove(rng.below(unmerged.size))
-    right = unmerged.swap_remove(rng.below(unmerged.size))
-    unmerged.push(names.size + merges.size)
-    merges.push((left, right))
-  }
-
-  Tree.from_merges(names, merges)
-}
-
-fn timed<T, E>(name: Str, call: fn() -> T fails E) -> T fails E {
-  start = Clock.monotonic()
-  answer = call()
-  Console.print("  {name}: {(Clock.monotonic() - start).ms()} ms")
-  answer
-}
-
-fn check(is_right: Bool) {
-  if not is_right { panic("that answer was wrong") }
 }
