@@ -4,7 +4,7 @@
 import concord { Pruning, Threshold, Tree }
 import random
 import tasks
-import ./support/answers { removal, torn }
+import /tests/answers { removal, torn }
 import ./support/running { check, timed, with_time }
 import ./support/trees { chain, hang, joined, leaf_names, listed }
 

@@ -1,5 +1,5 @@
 import concord { RemovedLeaf, Tree }
-import /test/support/answers { home, put_back, removal, torn }
+import ./answers { home, put_back, removal, torn }
 
 const two_wanderers =
   "(((((a,x),b),c),d),((((e,y),f),g),h)); ((((a,b),c),(d,x)),(((e,f),(g,y)),h));"

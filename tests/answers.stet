@@ -1,4 +1,5 @@
-// Short ways to write what a pruning should answer. tests/prune.tests uses them too.
+// Short ways to write what a pruning should answer. A script in test/ uses them too, so this isn't
+// a .tests file.
 
 import concord { Home, RemovedLeaf, Step }
 
