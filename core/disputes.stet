@@ -165,6 +165,7 @@ fn Dissent.weights_afresh(self, consensus: Shape, removed: Span, weights: [Weigh
   var rest = copy weights
   leaves = consensus.leaves_in(removed)
   for done, leaf in leaves {
+    // The leaves so far weigh nothing, and the others are as they were.
     invariant rest.size == weights.size and every other, weight in rest {
       weight == if leaves[..done].has(other) { 0 } else { weights[other] }
     }

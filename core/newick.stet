@@ -29,7 +29,6 @@ pub fn skip_gap(edit input: scan.Scanner) {
   claim input.remaining() <= (old input).remaining()
 
   while input.eat_token("[") {
-    invariant input.remaining() <= (old input).remaining()
     decreases input.remaining()
 
     start = input.offset() - 1

@@ -101,6 +101,7 @@ fn cores_of(shape: Shape, kept: [Size], links: Links, counts: [Size]) -> List<Si
 
   var cores = List<Size>.filled_by(counts.size, node => node)
   for node in reverse 1..counts.size {
+    // Each node starts as its own core, and only takes that of a child with the same kept leaves.
     invariant cores.size == counts.size
       and every other, core in cores { is_core(shape, kept, other, core) }
 

@@ -30,15 +30,6 @@ proof fn selecting_restricts_further(
   require numbers.size == kept.size, numbers.all_distinct(number => number)
   require every at, number in numbers { 0 <= number < common.size and common[number] == kept[at] }
   claim tree.restricts_to(kept, selected)
-
-  prove every source in tree.shape.groups {
-    every group in shape.groups {
-      if tree.leaves_as(source, common, shape, group) {
-        (every at, number in numbers { shape.holds(group, number) == tree.holds(source, kept[at]) })
-          and shape.survives(group, numbers) == tree.survives(source, kept)
-      }
-    }
-  }
 }
 
 proof fn few_names_can_agree(pruner: Pruner, kept: [Text]) {

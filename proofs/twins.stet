@@ -23,7 +23,6 @@ proof fn a_return_goes_by_number(pruner: Pruner, kept: [Text], numbers: [Int], l
   names_have_their_numbers(pruner.common)
   sorted = numbers_in(pruner.common, names)
   agreed_goes_by_name(pruner.trees, pruner.common, pruner.shapes, pruner.needed, names, sorted)
-  prove every number in numbers + [leaf] { sorted.has(number) }
 
   agreement.leaves_agree_in_any_order(pruner.shapes, pruner.needed, sorted, numbers + [leaf])
 }

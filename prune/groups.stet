@@ -78,6 +78,8 @@ fn Pruner.allowed_groups(self, so_far: Consensus) -> List<Size> {
   var allowed = List<Size>()
   for at, is_protected in tree.groups_have_any(@protected) {
     invariant every done in allowed { done < at }
+
+    // Of the groups so far, it has just those that may be removed.
     invariant every done in 0..at { allowed.has(done) == @may_remove(kept, tree.list_at(done)) }
 
     proof groups_are_agreed(self, so_far, at)

@@ -51,7 +51,7 @@ fn Pruner.leaf_removal(self, kept: [Text]) -> Step? {
   Step { action: :removed, leaves: [best.name], gain: best.gain }
 }
 
-// Returns the return of the first removed leaf that loses nothing, if there's one.
+// Returns the step that puts back the first removed leaf that loses nothing, if there's one.
 fn Pruner.leaf_return(self, kept: [Text]) -> Step? {
   proved require @is_nonempty_subset(kept)
   claim if result is some(step) { @is_first_return(kept, step) } else { @each_return_loses(kept) }
@@ -63,7 +63,7 @@ fn Pruner.leaf_return(self, kept: [Text]) -> Step? {
   for at, twin in @first_twins(kept, removed) {
     invariant every done in 0..at { @return_gain(kept, removed[done]) < 0 }
 
-    // A twin gains the same as the first of its kind, which was tried already, and lost.
+    // This leaf would gain the same as its earlier twin, which was tried already, and lost.
     if twin < at { continue }
     name = removed[at]
     gain = @count_agreed(@with_leaves(kept, [name])) - agreed

@@ -101,8 +101,6 @@ proof fn anchors_give_the_spot(
   require is_anchor(shape, kept, shape.span_of(links.leaf_parents[leaf]), anchor)
   require is_core(shape, kept, anchor, spot.node), spot.is_above == (spot.node != anchor)
   claim spot.is_of(shape, kept, leaf)
-
-  prove shape.holds(shape.span_of(anchor), leaf)
 }
 
 proof fn one_spot_makes_twins(shape: Shape, kept: [Int], spot: Spot, a: Int, b: Int) {
